@@ -1,0 +1,18 @@
+# Notes
+
+## Open questions about the spec
+- **Very long chains.** Queries that read each other nest on the stack, which is finite. The only
+  way past that is to stop some runs and start them again, but "a query runs at most once". The
+  spec's promise is the default, and a user who needs more depth has to ask for restarts.
+- **May a query recover from a cycle?** The spec only says that a cycle is reported. Here a query
+  that's on the cycle always fails, since its answer would otherwise depend on which key was asked
+  for first. Any other query may catch the failure.
+
+## Rules that must always hold
+1. I get the answer that a fresh run would give, whatever I changed, asked for or discarded before.
+2. I get the diagnostics that a fresh run would give: none lost, none stale and none doubled.
+3. No query runs twice unless I changed an input in between.
+4. A query runs only if my request needs it, and reruns only if something that it read has changed.
+   A rerun that gives an equal result is no change.
+5. A cycle tells me exactly which keys are on it, and the engine goes on working.
+6. An input keeps the value that I gave it until I change it.
