@@ -1,0 +1,51 @@
+// The values that the user sets, and when each last changed.
+
+// A round is all the requests between one batch of input changes and the next. They count from 1.
+pub type Round = Int
+
+// A position in the table of inputs.
+pub type InputId = Int
+
+// A missing input has an entry too once it has been read, so that its arrival is noticed.
+type Input<V: Owned> { value: V?, changed_in: Round }
+
+pub type Inputs<K: Key + Copy + Owned, V: Equal + Copy + Owned> {
+  entries: Map<K, Input<V>> = Map(),
+  pub readonly round: Round = 1,
+
+  // Whether an input has changed since the last request, so that the next one starts a round.
+  has_changes: Bool = false,
+}
+
+pub fn Inputs.new() -> Inputs<K, V> { Inputs {} }
+
+pub fn Inputs.get(self, key: K) -> V? { (try @entries.get(key)).value }
+
+// Sets an input, or removes it if the value is none. Returns whether that changed it.
+pub fn Inputs.put(edit self, key: K, take value: V?) -> Bool {
+  if @entries.get(key) is some(input) {
+    if input.value == value { return false }
+  } else if value is none {
+    return false
+  }
+
+  @entries[key] = Input { value, changed_in: @round + 1 }
+  @has_changes = true
+  true
+}
+
+pub fn Inputs.begin_request(edit self) {
+  if @has_changes { @round += 1 }
+  @has_changes = false
+}
+
+// Returns an id by which a query can watch this input, whether or not it's set.
+pub fn Inputs.watch(edit self, key: K) -> InputId {
+  @entries.position_or_insert(key, Input { value: none, changed_in: 0 })
+}
+
+pub fn Inputs.value(self, id: InputId) -> V? { @entries.value_at(id).value }
+
+pub fn Inputs.has_changed_since(self, id: InputId, round: Round) -> Bool {
+  @entries.value_at(id).changed_in > round
+}

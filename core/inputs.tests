@@ -1,0 +1,35 @@
+test "an input keeps its value until it's changed or removed" {
+  var inputs = Inputs<Text, Int>.new()
+  expect inputs.put("width", 3) and inputs.put("height", 4) and inputs.put("width", 5)
+  expect inputs.get("width") == 5 and inputs.get("height") == 4
+  expect inputs.put("width", none)
+  expect inputs.get("width") is none and inputs.get("height") == 4
+}
+
+test "a batch of changes starts one round, at the next request" {
+  var inputs = Inputs<Text, Int>.new()
+  expect inputs.put("width", 3) and inputs.put("height", 4)
+  expect inputs.round == 1
+  inputs.begin_request()
+  inputs.begin_request()
+  expect inputs.round == 2
+}
+
+test "putting what's already there is no change" {
+  var inputs = Inputs<Text, Int>.new()
+  expect inputs.put("width", 3)
+  inputs.begin_request()
+  expect not inputs.put("width", 3) and not inputs.put("height", none)
+  inputs.begin_request()
+  expect inputs.round == 2
+}
+
+test "a missing input can be watched" {
+  var inputs = Inputs<Text, Int>.new()
+  width = inputs.watch("width")
+  expect inputs.value(width) is none and not inputs.has_changed_since(width, 1)
+  expect inputs.put("width", 3)
+  inputs.begin_request()
+  expect inputs.value(width) == 3
+  expect inputs.has_changed_since(width, 1) and not inputs.has_changed_since(width, 2)
+}
