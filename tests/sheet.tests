@@ -1,0 +1,33 @@
+// A tiny spreadsheet for the other tests. Each cell is a query, and its formula is an input.
+import incremental { Engine, Reader }
+
+pub type Sheet = Engine<Text, Text>
+
+// Each pair is a cell's name and its formula.
+pub fn sheet_of(cells: [(Str, Str)]) -> Sheet {
+  var sheet = Sheet.new()
+  for (name, formula) in cells { sheet.set_input(name, formula) }
+  sheet
+}
+
+// A formula is words, whose results are joined. A word stands for itself, unless it's one of these:
+//   =a      the result of the cell a
+//   #a      the size of that result
+//   if:a    nothing, and the rest of the formula is skipped unless a is "yes"
+pub fn cell(edit reader: Reader<Text, Text>, name: Text) -> Text {
+  formula = reader.input(name) else return "blank"
+  var joined = ""
+  for word in formula.words() {
+    if word.strip_prefix("=") is some(other) {
+      joined += reader.query(other)
+    } else if word.strip_prefix("#") is some(other) {
+      joined += "{reader.query(other).size}"
+    } else if word.strip_prefix("if:") is some(other) {
+      if reader.query(other) != "yes" { break }
+    } else {
+      joined += word
+    }
+  }
+
+  joined
+}
