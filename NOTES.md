@@ -16,3 +16,6 @@
    A rerun that gives an equal result is no change.
 5. A cycle tells me exactly which keys are on it, and the engine goes on working.
 6. An input keeps the value that I gave it until I change it.
+
+## Other rules
+- A rerun that fails with a cycle always counts as a change, even if it failed the same way before.

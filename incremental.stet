@@ -6,14 +6,15 @@
 
 pub module
 
-part refresh
+part cycle, refresh
 
 import ./core/inputs { Inputs }
-import ./core/memos { Memos, QueryId, Step }
+import ./core/memos { Memos, Outcome, QueryId, Step }
 
 // Works out the result for one key. It's a stored function, so it can't use a port or change
 // anything but its reader.
-pub type Evaluate<K: Key + Copy + Owned, V: Equal + Copy + Owned> = fn(edit Reader<K, V>, K) -> V
+pub type Evaluate<K: Key + Copy + Owned, V: Equal + Copy + Owned> =
+  fn(edit Reader<K, V>, K) -> V fails Cycle<K>
 
 // Holds the inputs and the remembered answers.
 pub type Engine<K: Key + Copy + Owned, V: Equal + Copy + Owned> { reader: Reader<K, V> }
@@ -48,7 +49,7 @@ pub fn Engine.input(self, key: K) -> V? { @reader.inputs.get(key) }
 
 // Returns a query's result. If `evaluate` isn't equal to the last request's, as when one of its
 // stored arguments differs, the engine first forgets every answer.
-pub fn Engine.query(edit self, key: K, take evaluate: Evaluate<K, V>) -> V {
+pub fn Engine.query(edit self, key: K, take evaluate: Evaluate<K, V>) -> V fails Cycle<K> {
   id = @reader.request(key, evaluate)
   @reader.answer(id)
 }
@@ -64,10 +65,15 @@ pub fn Reader.input(edit self, key: K) -> V? {
 }
 
 // Returns another query's result, which the running query then depends on.
-pub fn Reader.query(edit self, key: K) -> V {
+//
+// If the running query is on a cycle, it fails even if it catches the failure, and so do its later
+// calls of this method. A query that only reads from a cycle may catch it and carry on.
+pub fn Reader.query(edit self, key: K) -> V fails Cycle<K> {
+  @fail_if_on_cycle()
   id = @memos.find_or_add(key)
   @record(:query(id))
   @refresh(id)
+  @fail_if_on_cycle()
   @answer(id)
 }
 
@@ -84,8 +90,19 @@ fn Reader.request(edit self, key: K, take evaluate: Evaluate<K, V>) -> QueryId {
   id
 }
 
-fn Reader.record(edit self, take step: Step) { @memos.at(@top().id).steps.push(step) }
+// What a run does after it has caught its own cycle has no bearing on its outcome.
+fn Reader.record(edit self, take step: Step) {
+  if not @top().is_on_cycle { @memos.at(@top().id).steps.push(step) }
+}
+
+fn Reader.fail_if_on_cycle(self) {
+  if @top().is_on_cycle { _ = @answer(@top().id) }
+}
 
 fn Reader.answer(self, id: QueryId) -> V {
-  @memos.at(id).value else panic("a query that's up to date has a value")
+  match @memos.at(id).outcome {
+    some(:value(value)) => value
+    some(:failure(failure)) => fail failure
+    none => panic("a query that's up to date has an outcome")
+  }
 }

@@ -12,10 +12,16 @@ type Frame {
 
   // How many of its memo's steps are known to be unchanged.
   checked: Int = 0,
+
+  // Whether its run has started, so that its memo's steps are that run's.
+  has_started: Bool = false,
+
+  // Whether it has been found on a cycle, which settles its outcome.
+  is_on_cycle: Bool = false,
 }
 
 // What checking a memo has found.
-type Finding = holds | must_run | waits_for(QueryId)
+type Finding = settled | must_run | waits_for(QueryId)
 
 fn Reader.top(self) -> edit Frame { @stack[@stack.size - 1] }
 
@@ -28,7 +34,7 @@ fn Reader.refresh(edit self, id: QueryId) {
   @enter(id)
   while @stack.size > base {
     match @check_top() {
-      :holds => @leave()
+      :settled => @leave()
       :waits_for(dependency) => @enter(dependency)
       :must_run => {
         @run_top()
@@ -38,18 +44,45 @@ fn Reader.refresh(edit self, id: QueryId) {
   }
 }
 
-fn Reader.enter(edit self, id: QueryId) { @stack.push(Frame { id }) }
+// Puts a query on the stack. If it's already there, it has come to wait for itself.
+fn Reader.enter(edit self, id: QueryId) {
+  if @memos.at(id).stack_position is some(position) { return @close_cycle(position) }
+  @memos.at(id).stack_position = @stack.size
+  @stack.push(Frame { id })
+}
 
 fn Reader.leave(edit self) {
   frame = @stack.pop() else panic("only a query that was entered is left")
-  @memos.at(frame.id).confirmed_in = @inputs.round
+  edit memo = @memos.at(frame.id)
+  memo.stack_position = none
+  memo.confirmed_in = @inputs.round
+}
+
+// Fails every query from this position to the top of the stack. None of them can finish without the
+// next, so the same ones fail whichever was asked for first.
+fn Reader.close_cycle(edit self, position: Int) {
+  for edit frame in @stack[position..] { frame.is_on_cycle = true }
+  members = @stack[position..]
+
+  // If remembered steps led all the way round, the memos already have this cycle.
+  if not members.any(frame => frame.has_started) { return }
+
+  reports = cycle_reports(members.map(frame => copy @memos.key(frame.id)))
+  for index, frame in members {
+    edit memo = @memos.at(frame.id)
+    memo.settle(:failure(reports[index]), @inputs.round)
+
+    // A fresh run would stop at the step that's being checked.
+    if not frame.has_started { memo.steps.truncate(frame.checked + 1) }
+  }
 }
 
 // Checks the top query's steps, from where it last stopped.
 fn Reader.check_top(edit self) -> Finding {
   edit frame = @stack[@stack.size - 1]
   memo = @memos.at(frame.id)
-  if memo.value is none { return :must_run }
+  if frame.is_on_cycle { return :settled }
+  if memo.outcome is none { return :must_run }
   while memo.steps.get(frame.checked) is some(step) {
     match step {
       :input(id) => if @inputs.has_changed_since(id, memo.confirmed_in) { return :must_run }
@@ -63,15 +96,21 @@ fn Reader.check_top(edit self) -> Finding {
     frame.checked += 1
   }
 
-  :holds
+  :settled
 }
 
 fn Reader.run_top(edit self) {
   id = @top().id
   evaluate = @evaluate else panic("a request stores its function first")
   key = copy @memos.key(id)
+  @top().has_started = true
   @memos.at(id).steps.clear()
   @runs.push(id)
-  value = evaluate.read(function => function(edit self, key))
-  @memos.at(id).settle(value, @inputs.round)
+  outcome: Outcome<K, V> = (:value(
+    evaluate.read(function => function(edit self, key))
+  )) catch failure {
+    :failure(failure)
+  }
+
+  if not @top().is_on_cycle { @memos.at(id).settle(outcome, @inputs.round) }
 }

@@ -1,4 +1,5 @@
 // What the engine remembers of each query: its answer, and the steps that led to it.
+import ../incremental { Cycle }
 import ./inputs { InputId, Round }
 
 // A position in the table of memos.
@@ -7,9 +8,12 @@ pub type QueryId = Int
 // One thing that a query did through its reader.
 pub type Step = input(InputId) | query(QueryId)
 
-pub data Memo<V: Equal + Owned> {
+// How a run ended.
+pub type Outcome<K: Key + Copy + Owned, V: Owned> = value(V) | failure(Cycle<K>)
+
+pub data Memo<K: Key + Copy + Owned, V: Equal + Owned> {
   // This is none until the first run ends. A rerun leaves it in place, to compare with its own.
-  value: V? = none,
+  outcome: Outcome<K, V>? = none,
 
   // The steps of the last run, in order.
   steps: List<Step> = [],
@@ -19,9 +23,12 @@ pub data Memo<V: Equal + Owned> {
 
   // The last round in which the answer became different.
   changed_in: Round = 0,
+
+  // Where the query is on the engine's stack, while it's being brought up to date.
+  stack_position: Int? = none,
 }
 
-pub type Memos<K: Key + Copy + Owned, V: Equal + Copy + Owned> { table: Map<K, Memo<V>> }
+pub type Memos<K: Key + Copy + Owned, V: Equal + Copy + Owned> { table: Map<K, Memo<K, V>> }
 
 pub fn Memos.new() -> Memos<K, V> { Memos { table: Map() } }
 
@@ -30,10 +37,12 @@ pub fn Memos.find_or_add(edit self, key: K) -> QueryId { @table.position_or_inse
 
 pub fn Memos.key(self, id: QueryId) -> read K { @table.key_at(id) }
 
-pub fn Memos.at(self, id: QueryId) -> edit Memo<V> { @table.value_at(id) }
+pub fn Memos.at(self, id: QueryId) -> edit Memo<K, V> { @table.value_at(id) }
 
 // Stores what a run gave. An equal value is no change, which spares the queries that read it.
-pub fn Memo.settle(edit self, take value: V, round: Round) {
-  if @value != value { @changed_in = round }
-  @value = value
+// Failures aren't compared, since each comparison could walk a whole cycle.
+pub fn Memo.settle(edit self, take outcome: Outcome<K, V>, round: Round) {
+  is_same = @outcome is some(:value(last)) and outcome is :value(value) and value == last
+  if not is_same { @changed_in = round }
+  @outcome = outcome
 }

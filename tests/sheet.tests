@@ -1,5 +1,5 @@
 // A tiny spreadsheet for the other tests. Each cell is a query, and its formula is an input.
-import incremental { Engine, Reader }
+import incremental { Cycle, Engine, Reader }
 
 pub type Sheet = Engine<Text, Text>
 
@@ -12,6 +12,7 @@ pub fn sheet_of(cells: [(Str, Str)]) -> Sheet {
 
 // A formula is words, whose results are joined. A word stands for itself, unless it's one of these:
 //   =a      the result of the cell a
+//   ?a      the same, but if that fails, the keys of the cycle in brackets
 //   #a      the size of that result
 //   if:a    nothing, and the rest of the formula is skipped unless a is "yes"
 pub fn cell(edit reader: Reader<Text, Text>, name: Text) -> Text {
@@ -20,6 +21,8 @@ pub fn cell(edit reader: Reader<Text, Text>, name: Text) -> Text {
   for word in formula.words() {
     if word.strip_prefix("=") is some(other) {
       joined += reader.query(other)
+    } else if word.strip_prefix("?") is some(other) {
+      joined += (reader.query(other) catch Cycle(cycle) { "[{cycle.keys().join(" ")}]" })
     } else if word.strip_prefix("#") is some(other) {
       joined += "{reader.query(other).size}"
     } else if word.strip_prefix("if:") is some(other) {
