@@ -2,7 +2,8 @@
 // one reads, and after an input changes, reruns only those that a request needs and that the change
 // has reached.
 //
-// K is the type of the keys, and V is the type of the inputs' values and the queries' results.
+// K is the type of the keys, V is the type of the inputs' values and the queries' results, and D is
+// the type of the diagnostics.
 
 pub module
 
@@ -13,20 +14,22 @@ import ./core/memos { Memos, Outcome, QueryId, Step }
 
 // Works out the result for one key. It's a stored function, so it can't use a port or change
 // anything but its reader.
-pub type Evaluate<K: Key + Copy + Owned, V: Equal + Copy + Owned> =
-  fn(edit Reader<K, V>, K) -> V fails Cycle<K>
+pub type Evaluate<K: Key + Copy + Owned, V: Equal + Copy + Owned, D: Copy + Owned> =
+  fn(edit Reader<K, V, D>, K) -> V fails Cycle<K>
 
 // Holds the inputs and the remembered answers.
-pub type Engine<K: Key + Copy + Owned, V: Equal + Copy + Owned> { reader: Reader<K, V> }
+pub type Engine<K: Key + Copy + Owned, V: Equal + Copy + Owned, D: Copy + Owned> {
+  reader: Reader<K, V, D>,
+}
 
 // A running query's view of the engine, which records all that's read through it. It's unique,
 // since a read through a copy wouldn't be recorded.
-pub unique type Reader<K: Key + Copy + Owned, V: Equal + Copy + Owned> {
+pub unique type Reader<K: Key + Copy + Owned, V: Equal + Copy + Owned, D: Copy + Owned> {
   inputs: Inputs<K, V> = Inputs.new(),
-  memos: Memos<K, V> = Memos.new(),
+  memos: Memos<K, V, D> = Memos.new(),
 
   // The function that the memos came from. It's frozen so that each run needn't copy its arguments.
-  evaluate: Frozen<Evaluate<K, V>>? = none,
+  evaluate: Frozen<Evaluate<K, V, D>>? = none,
 
   // The queries that are being brought up to date. Each is waiting for the next.
   stack: List<Frame> = [],
@@ -35,7 +38,7 @@ pub unique type Reader<K: Key + Copy + Owned, V: Equal + Copy + Owned> {
   runs: List<QueryId> = [],
 }
 
-pub fn Engine.new() -> Engine<K, V> { Engine { reader: Reader {} } }
+pub fn Engine.new() -> Engine<K, V, D> { Engine { reader: Reader {} } }
 
 // Sets an input, and returns whether that changed it. Nothing is rerun until the next request.
 pub fn Engine.set_input(edit self, key: K, take value: V) -> ignorable Bool {
@@ -49,9 +52,18 @@ pub fn Engine.input(self, key: K) -> V? { @reader.inputs.get(key) }
 
 // Returns a query's result. If `evaluate` isn't equal to the last request's, as when one of its
 // stored arguments differs, the engine first forgets every answer.
-pub fn Engine.query(edit self, key: K, take evaluate: Evaluate<K, V>) -> V fails Cycle<K> {
+pub fn Engine.query(edit self, key: K, take evaluate: Evaluate<K, V, D>) -> V fails Cycle<K> {
   id = @reader.request(key, evaluate)
   @reader.answer(id)
+}
+
+// Returns the diagnostics of a query and of all the queries that it reads, in the order that a
+// fresh run would report them. It's a request, and fails when `query` would.
+pub fn Engine.diagnostics(edit self, key: K, take evaluate: Evaluate<K, V, D>) -> List<D>
+    fails Cycle<K> {
+  id = @reader.request(key, evaluate)
+  @reader.check_success(id)
+  @reader.memos.diagnostics(id)
 }
 
 // Returns the keys that the latest request had to run, in the order that they started.
@@ -77,7 +89,10 @@ pub fn Reader.query(edit self, key: K) -> V fails Cycle<K> {
   @answer(id)
 }
 
-fn Reader.request(edit self, key: K, take evaluate: Evaluate<K, V>) -> QueryId {
+// Attaches a diagnostic to the running query. It doesn't affect the query's result.
+pub fn Reader.report(edit self, take diagnostic: D) { @record(:report(Box.of(diagnostic))) }
+
+fn Reader.request(edit self, key: K, take evaluate: Evaluate<K, V, D>) -> QueryId {
   if @evaluate is not some(last) or last.read(function => function != evaluate) {
     @memos = Memos.new()
     @evaluate = Frozen.of(evaluate)
@@ -91,12 +106,16 @@ fn Reader.request(edit self, key: K, take evaluate: Evaluate<K, V>) -> QueryId {
 }
 
 // What a run does after it has caught its own cycle has no bearing on its outcome.
-fn Reader.record(edit self, take step: Step) {
+fn Reader.record(edit self, take step: Step<D>) {
   if not @top().is_on_cycle { @memos.at(@top().id).steps.push(step) }
 }
 
 fn Reader.fail_if_on_cycle(self) {
-  if @top().is_on_cycle { _ = @answer(@top().id) }
+  if @top().is_on_cycle { @check_success(@top().id) }
+}
+
+fn Reader.check_success(self, id: QueryId) {
+  if @memos.at(id).outcome is some(:failure(failure)) { fail failure }
 }
 
 fn Reader.answer(self, id: QueryId) -> V {

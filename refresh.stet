@@ -85,6 +85,7 @@ fn Reader.check_top(edit self) -> Finding {
   if memo.outcome is none { return :must_run }
   while memo.steps.get(frame.checked) is some(step) {
     match step {
+      :report(_) => {}
       :input(id) => if @inputs.has_changed_since(id, memo.confirmed_in) { return :must_run }
       :query(id) => {
         dependency = @memos.at(id)

@@ -5,18 +5,19 @@ import ./inputs { InputId, Round }
 // A position in the table of memos.
 pub type QueryId = Int
 
-// One thing that a query did through its reader.
-pub type Step = input(InputId) | query(QueryId)
+// One thing that a query did through its reader. Most steps are reads, and the box keeps a large
+// diagnostic from widening those.
+pub type Step<D: Owned> = input(InputId) | query(QueryId) | report(Box<D>)
 
 // How a run ended.
 pub type Outcome<K: Key + Copy + Owned, V: Owned> = value(V) | failure(Cycle<K>)
 
-pub data Memo<K: Key + Copy + Owned, V: Equal + Owned> {
+pub data Memo<K: Key + Copy + Owned, V: Equal + Owned, D: Copy + Owned> {
   // This is none until the first run ends. A rerun leaves it in place, to compare with its own.
   outcome: Outcome<K, V>? = none,
 
   // The steps of the last run, in order.
-  steps: List<Step> = [],
+  steps: List<Step<D>> = [],
 
   // The last round in which the memo was known to hold.
   confirmed_in: Round = 0,
@@ -28,16 +29,36 @@ pub data Memo<K: Key + Copy + Owned, V: Equal + Owned> {
   stack_position: Int? = none,
 }
 
-pub type Memos<K: Key + Copy + Owned, V: Equal + Copy + Owned> { table: Map<K, Memo<K, V>> }
+pub type Memos<K: Key + Copy + Owned, V: Equal + Copy + Owned, D: Copy + Owned> {
+  table: Map<K, Memo<K, V, D>>,
+}
 
-pub fn Memos.new() -> Memos<K, V> { Memos { table: Map() } }
+pub fn Memos.new() -> Memos<K, V, D> { Memos { table: Map() } }
 
 // Returns the id of a key's memo, after adding an empty one if the key is new.
 pub fn Memos.find_or_add(edit self, key: K) -> QueryId { @table.position_or_insert(key, Memo {}) }
 
 pub fn Memos.key(self, id: QueryId) -> read K { @table.key_at(id) }
 
-pub fn Memos.at(self, id: QueryId) -> edit Memo<K, V> { @table.value_at(id) }
+pub fn Memos.at(self, id: QueryId) -> edit Memo<K, V, D> { @table.value_at(id) }
+
+// Returns the diagnostics of a query that's up to date, and of all that it reads. It retraces the
+// steps of a fresh run, in which each query would run where it's first read.
+pub fn Memos.diagnostics(self, root: QueryId) -> List<D> {
+  var found = List<D>(), visited = Set.of([root])
+  var pending: List<(QueryId, Int)> = [(root, 0)]
+  while pending.pop() is some((id, position)) {
+    step = @at(id).steps.get(position) else continue
+    pending.push((id, position + 1))
+    match step {
+      :input(_) => {}
+      :query(dependency) => if visited.add(dependency) { pending.push((dependency, 0)) }
+      :report(diagnostic) => found.push(diagnostic.value)
+    }
+  }
+
+  found
+}
 
 // Stores what a run gave. An equal value is no change, which spares the queries that read it.
 // Failures aren't compared, since each comparison could walk a whole cycle.

@@ -61,7 +61,7 @@ test "a branch that's no longer taken isn't run or watched" {
   expect sheet.query("top", cell) == "" and sheet.last_runs().is_empty()
 }
 
-fn with_unit(edit reader: Reader<Text, Text>, name: Text, unit: Str) -> Text {
+fn with_unit(edit reader: Reader<Text, Text, Text>, name: Text, unit: Str) -> Text {
   cell(edit reader, name) + unit
 }
 

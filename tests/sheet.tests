@@ -1,7 +1,7 @@
 // A tiny spreadsheet for the other tests. Each cell is a query, and its formula is an input.
 import incremental { Cycle, Engine, Reader }
 
-pub type Sheet = Engine<Text, Text>
+pub type Sheet = Engine<Text, Text, Text>
 
 // Each pair is a cell's name and its formula.
 pub fn sheet_of(cells: [(Str, Str)]) -> Sheet {
@@ -14,8 +14,9 @@ pub fn sheet_of(cells: [(Str, Str)]) -> Sheet {
 //   =a      the result of the cell a
 //   ?a      the same, but if that fails, the keys of the cycle in brackets
 //   #a      the size of that result
+//   !a      nothing, but "a" is reported as a diagnostic
 //   if:a    nothing, and the rest of the formula is skipped unless a is "yes"
-pub fn cell(edit reader: Reader<Text, Text>, name: Text) -> Text {
+pub fn cell(edit reader: Reader<Text, Text, Text>, name: Text) -> Text {
   formula = reader.input(name) else return "blank"
   var joined = ""
   for word in formula.words() {
@@ -25,6 +26,8 @@ pub fn cell(edit reader: Reader<Text, Text>, name: Text) -> Text {
       joined += (reader.query(other) catch Cycle(cycle) { "[{cycle.keys().join(" ")}]" })
     } else if word.strip_prefix("#") is some(other) {
       joined += "{reader.query(other).size}"
+    } else if word.strip_prefix("!") is some(message) {
+      reader.report(message)
     } else if word.strip_prefix("if:") is some(other) {
       if reader.query(other) != "yes" { break }
     } else {
