@@ -69,6 +69,22 @@ pub fn Engine.diagnostics(edit self, key: K, take evaluate: Evaluate<K, V, D>) -
 // Returns the keys that the latest request had to run, in the order that they started.
 pub fn Engine.last_runs(self) -> List<K> { @reader.runs.map(id => @reader.memos.key(id)) }
 
+// Returns how many queries the engine remembers.
+pub fn Engine.memo_count(self) -> Size { @reader.memos.size() }
+
+// Forgets the queries that no request has needed in the last few rounds. A round is all the
+// requests between two input changes, so the default keeps just what the latest of those needed,
+// even if inputs have changed since. It takes time in proportion to all that the engine holds.
+pub fn Engine.discard_unused(edit self, rounds: Int = 1) {
+  require rounds >= 1
+
+  edit reader = @reader
+  queries = reader.memos.discard_through(reader.inputs.round - rounds)
+  inputs = reader.inputs.discard_missing(reader.memos.watched_inputs())
+  reader.memos.renumber_steps(inputs, queries)
+  reader.runs = reader.runs.map(id => queries.new_id(id))
+}
+
 // Returns an input's value, or none if it isn't set. The running query depends on it either way.
 pub fn Reader.input(edit self, key: K) -> V? {
   id = @inputs.watch(key)

@@ -1,4 +1,5 @@
 // The values that the user sets, and when each last changed.
+import ./renumbering { Renumbering }
 
 // A round is all the requests between one batch of input changes and the next. They count from 1.
 pub type Round = Int
@@ -48,4 +49,11 @@ pub fn Inputs.value(self, id: InputId) -> V? { @entries.value_at(id).value }
 
 pub fn Inputs.has_changed_since(self, id: InputId, round: Round) -> Bool {
   @entries.value_at(id).changed_in > round
+}
+
+// Forgets the missing inputs that no query is watching.
+pub fn Inputs.discard_missing(edit self, watched: Set<InputId>) -> Renumbering {
+  is_kept =
+    List.filled_by(@entries.size, id => @entries.value_at(id).value is not none or watched.has(id))
+  renumbering.compact(edit @entries, is_kept)
 }

@@ -33,3 +33,13 @@ test "a missing input can be watched" {
   expect inputs.value(width) == 3
   expect inputs.has_changed_since(width, 1) and not inputs.has_changed_since(width, 2)
 }
+
+test "only a missing input that nobody watches is forgotten" {
+  var inputs = Inputs<Text, Int>.new()
+  expect inputs.put("removed", 1) and inputs.put("removed", none) and inputs.put("set", 2)
+  _ = inputs.watch("abandoned")
+  awaited = inputs.watch("awaited")
+  new_ids = inputs.discard_missing(Set.of([awaited]))
+  expect inputs.entries.keys() == ["set", "awaited"]
+  expect new_ids.new_id(awaited) == inputs.watch("awaited")
+}

@@ -1,6 +1,7 @@
 // What the engine remembers of each query: its answer, and the steps that led to it.
 import ../incremental { Cycle }
 import ./inputs { InputId, Round }
+import ./renumbering { Renumbering }
 
 // A position in the table of memos.
 pub type QueryId = Int
@@ -35,6 +36,8 @@ pub type Memos<K: Key + Copy + Owned, V: Equal + Copy + Owned, D: Copy + Owned> 
 
 pub fn Memos.new() -> Memos<K, V, D> { Memos { table: Map() } }
 
+pub fn Memos.size(self) -> Size { @table.size }
+
 // Returns the id of a key's memo, after adding an empty one if the key is new.
 pub fn Memos.find_or_add(edit self, key: K) -> QueryId { @table.position_or_insert(key, Memo {}) }
 
@@ -58,6 +61,36 @@ pub fn Memos.diagnostics(self, root: QueryId) -> List<D> {
   }
 
   found
+}
+
+// Drops the memos that were last confirmed in this round or earlier. Confirming a memo confirms all
+// that it reads, so one that's kept never reads one that's dropped.
+pub fn Memos.discard_through(edit self, round: Round) -> Renumbering {
+  is_kept = @table.map((_, memo) => memo.confirmed_in > round)
+  renumbering.compact(edit @table, is_kept)
+}
+
+pub fn Memos.watched_inputs(self) -> Set<InputId> {
+  var watched = Set<InputId>()
+  for _, memo in @table {
+    for step in memo.steps {
+      if step is :input(id) { watched.add(id) }
+    }
+  }
+
+  watched
+}
+
+pub fn Memos.renumber_steps(edit self, inputs: Renumbering, queries: Renumbering) {
+  for _, edit memo in @table {
+    for edit step in memo.steps {
+      match step {
+        :input(id) => step = :input(inputs.new_id(id))
+        :query(id) => step = :query(queries.new_id(id))
+        :report(_) => {}
+      }
+    }
+  }
 }
 
 // Stores what a run gave. An equal value is no change, which spares the queries that read it.

@@ -6,7 +6,7 @@ import ./model { Action, Diagnostic, FreshRun, Line, Program, Read, Result }
 const input_count = 4
 
 // What a query did when a request last reached it.
-data Seen { result: Result, reads: List<Read>, is_stale: Bool = false }
+data Seen { result: Result, reads: List<Read>, round: Int, is_stale: Bool = false }
 
 type World {
   program: Program,
@@ -16,6 +16,9 @@ type World {
 
   // The queries that requests have reached since an input last changed.
   reached: Set<Int> = Set(),
+
+  // How many rounds of requests there have been.
+  round: Int = 0,
 }
 
 // Most reads are of later keys, so that programs range from no cycles to many.
@@ -96,23 +99,33 @@ fn World.check_runs(edit self, fresh: FreshRun) {
     expect not @seen.has(key) or @seen[key].is_stale
   }
 
+  if @reached.is_empty() { @round += 1 }
   for key, result in fresh.results {
-    @seen[key] = Seen { result, reads: fresh.reads[key] }
+    @seen[key] = Seen { result, reads: fresh.reads[key], round: @round }
     @reached.add(key)
   }
+}
+
+fn World.discard(edit self, rounds: Int) {
+  runs = @engine.last_runs()
+  @engine.discard_unused(rounds)
+  @seen.retain((_, seen) => @round - seen.round < rounds)
+  expect @engine.last_runs() == runs
 }
 
 fn play(seed: u64) {
   var rng = random.new(seed)
   var world = World { program: random_program(edit rng), engine: Engine.new() }
   for _ in 0..100 {
-    match rng.below(10) {
+    match rng.below(11) {
       0 => world.change(rng.below(input_count), none)
       1..=3 => world.change(rng.below(input_count), rng.below(model.value_count))
       4..=6 => world.ask(rng.below(world.program.size))
+      7 => world.discard(1 + rng.below(4))
       else => world.ask_for_diagnostics(rng.below(world.program.size))
     }
 
+    expect world.engine.memo_count() == world.seen.size
     for key in 0..input_count { expect world.engine.input(key) == world.inputs.get(key) }
   }
 }
