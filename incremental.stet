@@ -15,7 +15,11 @@ import ./core/memos { Memos, Outcome, QueryId, Step }
 // Works out the result for one key. It's a stored function, so it can't use a port or change
 // anything but its reader.
 pub type Evaluate<K: Key + Copy + Owned, V: Equal + Copy + Owned, D: Copy + Owned> =
-  fn(edit Reader<K, V, D>, K) -> V fails Cycle<K>
+  fn(edit Reader<K, V, D>, K) -> V fails Cycle<K> | Postponed
+
+// Stops a run that the engine will start again, which only happens under a `max_nesting`. Let it
+// pass. If a query catches it, whatever that run goes on to do is ignored.
+pub data Postponed {}
 
 // Holds the inputs and the remembered answers.
 pub type Engine<K: Key + Copy + Owned, V: Equal + Copy + Owned, D: Copy + Owned> {
@@ -36,9 +40,23 @@ pub unique type Reader<K: Key + Copy + Owned, V: Equal + Copy + Owned, D: Copy +
 
   // The runs that the latest request started.
   runs: List<QueryId> = [],
+
+  // How many calls of `evaluate` are in progress, and how many may be.
+  nesting: Int = 0,
+  max_nesting: Int?,
+
+  // Whether those calls are being stopped, because one more was needed.
+  is_postponing: Bool = false,
 }
 
-pub fn Engine.new() -> Engine<K, V, D> { Engine { reader: Reader {} } }
+// A query runs inside the one that reads it, so a long enough chain of them overflows the stack.
+// With a `max_nesting`, a chain can be of any length. When it gets that deep, the engine stops the
+// runs in progress, and starts each again once the query that it was reading is ready.
+pub fn Engine.new(max_nesting: Int? = none) -> Engine<K, V, D> {
+  require max_nesting is not some(limit) or limit >= 1
+
+  Engine { reader: Reader { max_nesting } }
+}
 
 // Sets an input, and returns whether that changed it. Nothing is rerun until the next request.
 pub fn Engine.set_input(edit self, key: K, take value: V) -> ignorable Bool {
@@ -96,7 +114,8 @@ pub fn Reader.input(edit self, key: K) -> V? {
 //
 // If the running query is on a cycle, it fails even if it catches the failure, and so do its later
 // calls of this method. A query that only reads from a cycle may catch it and carry on.
-pub fn Reader.query(edit self, key: K) -> V fails Cycle<K> {
+pub fn Reader.query(edit self, key: K) -> V fails Cycle<K> | Postponed {
+  if @is_postponing { fail Postponed {} }
   @fail_if_on_cycle()
   id = @memos.find_or_add(key)
   @record(:query(id))
@@ -117,13 +136,14 @@ fn Reader.request(edit self, key: K, take evaluate: Evaluate<K, V, D>) -> QueryI
   @inputs.begin_request()
   @runs.clear()
   id = @memos.find_or_add(key)
-  @refresh(id)
+  @refresh(id) catch Postponed { @resume() }
   id
 }
 
-// What a run does after it has caught its own cycle has no bearing on its outcome.
+// A run that catches its own cycle, or its postponement, is over as far as the engine is concerned.
 fn Reader.record(edit self, take step: Step<D>) {
-  if not @top().is_on_cycle { @memos.at(@top().id).steps.push(step) }
+  if @is_postponing or @top().is_on_cycle { return }
+  @memos.at(@top().id).steps.push(step)
 }
 
 fn Reader.fail_if_on_cycle(self) {

@@ -27,11 +27,24 @@ fn Reader.top(self) -> edit Frame { @stack[@stack.size - 1] }
 
 fn Reader.is_current(self, id: QueryId) -> Bool { @memos.at(id).confirmed_in == @inputs.round }
 
-// Checking uses the engine's own stack, so only runs nest on the machine's.
-fn Reader.refresh(edit self, id: QueryId) {
+fn Reader.refresh(edit self, id: QueryId) fails Postponed {
   if @is_current(id) { return }
   base = @stack.size
   @enter(id)
+  @work_down_to(base)
+}
+
+// Finishes a request whose runs were postponed. Their frames have stayed on the stack, so a cycle
+// through them is still found.
+fn Reader.resume(edit self) {
+  while @is_postponing {
+    @is_postponing = false
+    @work_down_to(0) catch Postponed {}
+  }
+}
+
+// Checking uses the engine's own stack, so only runs nest on the machine's.
+fn Reader.work_down_to(edit self, base: Int) fails Postponed {
   while @stack.size > base {
     match @check_top() {
       :settled => @leave()
@@ -82,7 +95,7 @@ fn Reader.check_top(edit self) -> Finding {
   edit frame = @stack[@stack.size - 1]
   memo = @memos.at(frame.id)
   if frame.is_on_cycle { return :settled }
-  if memo.outcome is none { return :must_run }
+  if memo.outcome is none or frame.has_started { return :must_run }
   while memo.steps.get(frame.checked) is some(step) {
     match step {
       :report(_) => {}
@@ -100,18 +113,35 @@ fn Reader.check_top(edit self) -> Finding {
   :settled
 }
 
-fn Reader.run_top(edit self) {
+fn Reader.run_top(edit self) fails Postponed {
+  if @nesting == @max_nesting {
+    @is_postponing = true
+    fail Postponed {}
+  }
+
   id = @top().id
-  evaluate = @evaluate else panic("a request stores its function first")
-  key = copy @memos.key(id)
   @top().has_started = true
   @memos.at(id).steps.clear()
   @runs.push(id)
-  outcome: Outcome<K, V> = (:value(
-    evaluate.read(function => function(edit self, key))
-  )) catch failure {
-    :failure(failure)
+
+  @nesting += 1
+  outcome = @call_evaluate(copy @memos.key(id))
+  @nesting -= 1
+
+  if @is_postponing { fail Postponed {} }
+  if @top().is_on_cycle { return }
+  @memos.at(id).settle(outcome else panic("only the engine may postpone a run"), @inputs.round)
+}
+
+// Returns none if the run was postponed.
+fn Reader.call_evaluate(edit self, key: K) -> Outcome<K, V>? {
+  evaluate = @evaluate else panic("a request stores its function first")
+  value = evaluate.read(function => function(edit self, key)) catch failure {
+    return match failure {
+      Cycle(cycle) => :failure(cycle)
+      Postponed => none
+    }
   }
 
-  if not @top().is_on_cycle { @memos.at(id).settle(outcome, @inputs.round) }
+  :value(value)
 }

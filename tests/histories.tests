@@ -11,6 +11,7 @@ data Seen { result: Result, reads: List<Read>, round: Int, is_stale: Bool = fals
 type World {
   program: Program,
   engine: Engine<Int, Int, Diagnostic>,
+  max_nesting: Int?,
   inputs: Map<Int, Int> = Map(),
   seen: Map<Int, Seen> = Map(),
 
@@ -92,7 +93,8 @@ fn World.check_runs(edit self, fresh: FreshRun) {
   }
 
   runs = @engine.last_runs()
-  expect Set.of(runs).size == runs.size
+  expect @max_nesting is not none or Set.of(runs).size == runs.size
+  expect runs.size <= 2 * fresh.results.size
   for key in runs {
     expect fresh.results.has(key)
     expect not @reached.has(key)
@@ -113,9 +115,14 @@ fn World.discard(edit self, rounds: Int) {
   expect @engine.last_runs() == runs
 }
 
-fn play(seed: u64) {
+fn play(seed: u64, max_nesting: Int?) {
   var rng = random.new(seed)
-  var world = World { program: random_program(edit rng), engine: Engine.new() }
+  var world = World {
+    program: random_program(edit rng),
+    engine: Engine.new(max_nesting),
+    max_nesting,
+  }
+
   for _ in 0..100 {
     match rng.below(11) {
       0 => world.change(rng.below(input_count), none)
@@ -132,7 +139,13 @@ fn play(seed: u64) {
 
 test "a thousand fixed histories keep the rules" {
   set_time_limit(120s)
-  for seed in 0..1000 { play(u64(seed)) }
+  for seed in 0..1000 { play(u64(seed), none) }
 }
 
-test "any history keeps the rules" (seed: u64) { play(seed) }
+test "any history keeps the rules" (seed: u64) { play(seed, none) }
+
+test "postponing runs changes no answer or diagnostic" {
+  set_time_limit(120s)
+  max_nesting = each(1, 2, 3)
+  for seed in 0..500 { play(u64(seed), max_nesting) }
+}

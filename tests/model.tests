@@ -1,5 +1,5 @@
 // Small programs for the engine to run, and a plain model that runs them from scratch.
-import incremental { Cycle, Reader }
+import incremental { Cycle, Postponed, Reader }
 
 // A query's code is a list of lines, which work on a running total. A line that has a condition is
 // skipped unless the total equals it, so that what a query reads depends on what it has read.
@@ -28,8 +28,13 @@ pub fn evaluate(edit reader: Reader<Int, Int, Diagnostic>, key: Int, program: Pr
       :input(other) => total = add_input(total, reader.input(other))
       :query(other) => total = add(total, reader.query(other))
       :recover(other) => {
-        total = add(total, reader.query(other)) catch Cycle(cycle) {
-          add_cycle(total, cycle.keys())
+        total = add(total, reader.query(other)) catch failure {
+          match failure {
+            Cycle(cycle) => add_cycle(total, cycle.keys())
+
+            // A careless query swallows this too, and carries on with a wrong total.
+            Postponed => add(total, 1)
+          }
         }
       }
       :report => reader.report(Diagnostic { key, total })
