@@ -11,6 +11,9 @@ pub type Cycle<K: Key + Copy + Owned> { ring: Frozen<List<K>>, start: Size }
 
 // Returns the report for each key of a ring, in the same order.
 fn cycle_reports<K: Key + Copy + Owned>(take keys: List<K>) -> List<Cycle<K>> {
+  claim result.size == (old keys).size
+  claim every start, report in result { report.keys() == (old keys)[start..] + (old keys)[..start] }
+
   ring = Frozen.of(keys)
   List.filled_by(ring.value.size, start => Cycle { ring, start })
 }

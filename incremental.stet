@@ -60,11 +60,21 @@ pub fn Engine.new(max_nesting: Int? = none) -> Engine<K, V, D> {
 
 // Sets an input, and returns whether that changed it. Nothing is rerun until the next request.
 pub fn Engine.set_input(edit self, key: K, take value: V) -> ignorable Bool {
+  claim @input(key) == some(old value)
+  claim every other: K { other == key or @input(other) == (old self).input(other) }
+  claim result == ((old self).input(key) != some(old value))
+
   @reader.inputs.put(key, value)
 }
 
 // Removes an input, and returns whether it was there.
-pub fn Engine.remove_input(edit self, key: K) -> ignorable Bool { @reader.inputs.put(key, none) }
+pub fn Engine.remove_input(edit self, key: K) -> ignorable Bool {
+  claim @input(key) is none
+  claim every other: K { other == key or @input(other) == (old self).input(other) }
+  claim result == ((old self).input(key) is not none)
+
+  @reader.inputs.put(key, none)
+}
 
 pub fn Engine.input(self, key: K) -> V? { @reader.inputs.get(key) }
 
@@ -95,6 +105,8 @@ pub fn Engine.memo_count(self) -> Size { @reader.memos.size() }
 // even if inputs have changed since. It takes time in proportion to all that the engine holds.
 pub fn Engine.discard_unused(edit self, rounds: Int = 1) {
   require rounds >= 1
+
+  claim every key: K { @input(key) == (old self).input(key) }
 
   edit reader = @reader
   queries = reader.memos.discard_through(reader.inputs.round - rounds)

@@ -114,6 +114,9 @@ fn Reader.check_top(edit self) -> Finding {
 }
 
 fn Reader.run_top(edit self) fails Postponed {
+  // No query runs again in a round once it has an outcome for that round.
+  require not @is_current(@top().id)
+
   if @nesting == @max_nesting {
     @is_postponing = true
     fail Postponed {}

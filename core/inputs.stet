@@ -24,6 +24,17 @@ pub fn Inputs.get(self, key: K) -> V? { (try @entries.get(key)).value }
 
 // Sets an input, or removes it if the value is none. Returns whether that changed it.
 pub fn Inputs.put(edit self, key: K, take value: V?) -> Bool {
+  claim @get(key) == old value
+  claim every other: K { other == key or @get(other) == (old self).get(other) }
+  claim result == ((old self).get(key) != old value)
+
+  // A change is newer than every memo, and the next request starts a round that will look for it.
+  claim if result {
+    @has_changes and @entries.get(key) is some(input) and input.changed_in > @round
+  } else {
+    identical(self, old self)
+  }
+
   if @entries.get(key) is some(input) {
     if input.value == value { return false }
   } else if value is none {
@@ -36,12 +47,18 @@ pub fn Inputs.put(edit self, key: K, take value: V?) -> Bool {
 }
 
 pub fn Inputs.begin_request(edit self) {
+  claim identical(@entries, old @entries)
+  claim @round == old @round + Int(old @has_changes) and not @has_changes
+
   if @has_changes { @round += 1 }
   @has_changes = false
 }
 
 // Returns an id by which a query can watch this input, whether or not it's set.
 pub fn Inputs.watch(edit self, key: K) -> InputId {
+  claim @value(result) == @get(key)
+  claim every other: K { @get(other) == (old self).get(other) }
+
   @entries.position_or_insert(key, Input { value: none, changed_in: 0 })
 }
 
@@ -53,6 +70,8 @@ pub fn Inputs.has_changed_since(self, id: InputId, round: Round) -> Bool {
 
 // Forgets the missing inputs that no query is watching.
 pub fn Inputs.discard_missing(edit self, watched: Set<InputId>) -> Renumbering {
+  claim every key: K { @get(key) == (old self).get(key) }
+
   is_kept =
     List.filled_by(@entries.size, id => @entries.value_at(id).value is not none or watched.has(id))
   renumbering.compact(edit @entries, is_kept)

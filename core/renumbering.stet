@@ -9,9 +9,27 @@ pub fn compact<K: Key + Copy + Owned, V: Owned>(
 ) -> Renumbering {
   require is_kept.size == table.size
 
+  claim every id in 0..is_kept.size {
+    if is_kept[id] {
+      identical(table.get((old table).key_at(id)), some((old table).value_at(id)))
+    } else {
+      not table.has((old table).key_at(id))
+    }
+  }
+
+  claim every key: K { (old table).has(key) or not table.has(key) }
+
   entries = replace(edit table, Map()).into_list()
   var new_ids = List<Int?>()
   for id, (key, value) in take entries {
+    invariant every at in 0..is_kept.size {
+      if at < id and is_kept[at] {
+        identical(table.get((old table).key_at(at)), some((old table).value_at(at)))
+      } else {
+        not table.has((old table).key_at(at))
+      }
+    }
+
     new_ids.push(if is_kept[id] { table.size } else { none })
     if is_kept[id] { _ = table.put(key, value) }
   }
