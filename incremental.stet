@@ -140,8 +140,11 @@ pub fn Reader.query(edit self, key: K) -> V fails Cycle<K> | Postponed {
 pub fn Reader.report(edit self, take diagnostic: D) { @record(:report(Box.of(diagnostic))) }
 
 fn Reader.request(edit self, key: K, take evaluate: Evaluate<K, V, D>) -> QueryId {
+  // Some programs outlive a panic, as a web page does. One in a query leaves memos half written.
+  if not @stack.is_empty() { @forget_answers() }
+
   if @evaluate is not some(last) or last.read(function => function != evaluate) {
-    @memos = Memos.new()
+    @forget_answers()
     @evaluate = Frozen.of(evaluate)
   }
 
@@ -150,6 +153,13 @@ fn Reader.request(edit self, key: K, take evaluate: Evaluate<K, V, D>) -> QueryI
   id = @memos.find_or_add(key)
   @refresh(id) catch Postponed { @resume() }
   id
+}
+
+fn Reader.forget_answers(edit self) {
+  @memos = Memos.new()
+  @stack.clear()
+  @nesting = 0
+  @is_postponing = false
 }
 
 // A run that catches its own cycle, or its postponement, is over as far as the engine is concerned.
