@@ -11,7 +11,8 @@
 ## Rules that must always hold
 1. I get the answer that a fresh run would give, whatever I changed, asked for or discarded before.
 2. I get the diagnostics that a fresh run would give: none lost, none stale and none doubled.
-3. No query runs twice unless I changed an input in between.
+3. No query runs twice unless I changed an input or the evaluation function in between. If I set
+   `max_nesting`, a run may be started again, but only finishes once.
 4. A query runs only if my request needs it, and reruns only if something that it read has changed.
    A rerun that gives an equal result is no change.
 5. A cycle tells me exactly which keys are on it, and the engine goes on working.
