@@ -12,7 +12,7 @@ fn link(edit reader: Reader<Int, Int, Int>, key: Int) -> Int {
 }
 
 // This is too long for the stack.
-const length = 300_000
+const length = 600_000
 
 test "a chain that fits the limit runs each query once" {
   var chain = Chain.new(max_nesting: 4)
