@@ -109,6 +109,7 @@ pub fn Engine.discard_unused(edit self, rounds: Int = 1) {
   claim every key: K { @input(key) == (old self).input(key) }
 
   edit reader = @reader
+  reader.recover_from_panic()
   queries = reader.memos.discard_through(reader.inputs.round - rounds)
   inputs = reader.inputs.discard_missing(reader.memos.watched_inputs())
   reader.memos.renumber_steps(inputs, queries)
@@ -140,9 +141,7 @@ pub fn Reader.query(edit self, key: K) -> V fails Cycle<K> | Postponed {
 pub fn Reader.report(edit self, take diagnostic: D) { @record(:report(Box.of(diagnostic))) }
 
 fn Reader.request(edit self, key: K, take evaluate: Evaluate<K, V, D>) -> QueryId {
-  // Some programs outlive a panic, as a web page does. One in a query leaves memos half written.
-  if not @stack.is_empty() { @forget_answers() }
-
+  @recover_from_panic()
   if @evaluate is not some(last) or last.read(function => function != evaluate) {
     @forget_answers()
     @evaluate = Frozen.of(evaluate)
@@ -155,9 +154,16 @@ fn Reader.request(edit self, key: K, take evaluate: Evaluate<K, V, D>) -> QueryI
   id
 }
 
+// Some programs outlive a panic, as a web page does. One in a query leaves memos half written, so
+// this comes first in each of the engine's methods that relies on them.
+fn Reader.recover_from_panic(edit self) {
+  if not @stack.is_empty() { @forget_answers() }
+}
+
 fn Reader.forget_answers(edit self) {
   @memos = Memos.new()
   @stack.clear()
+  @runs.clear()
   @nesting = 0
   @is_postponing = false
 }

@@ -13,16 +13,38 @@ fn count_down(edit reader: Reader<Int, Int, Int>, key: Int) -> Int {
   if key == 0 { reader.input(0) else 0 } else { reader.query(key - 1) + 1 }
 }
 
-// A test can't outlive a panic, so this leaves the engine as one inside a query would.
-test "a request that was cut short doesn't spoil the next" {
-  var engine = Engine<Int, Int, Int>.new(max_nesting: 1)
+// A test can't outlive a panic, so this leaves the engine as one inside a query would. Key 1 is
+// remembered, and key 7 is new.
+fn cut_short(key: Int, max_nesting: Int?) -> Engine<Int, Int, Int> {
+  var engine = Engine<Int, Int, Int>.new(max_nesting)
   expect engine.query(2, count_down) == 2
   engine.set_input(0, 10)
   edit reader = engine.reader
   reader.inputs.begin_request()
-  id = reader.memos.find_or_add(1)
+  id = reader.memos.find_or_add(key)
   reader.enter(id)
+  reader.top().has_started = true
   reader.memos.at(id).steps.clear()
+  reader.runs = [id]
   reader.nesting = 1
+  engine
+}
+
+test "a request that was cut short doesn't spoil the next" {
+  var engine = cut_short(each(1, 7), max_nesting: 1)
   expect engine.query(2, count_down) == 12
+}
+
+test "a discard after a request that was cut short forgets every answer, and keeps the inputs" {
+  var engine = cut_short(each(1, 7), max_nesting: none)
+  engine.discard_unused(each(1, 2))
+  expect engine.memo_count() == 0 and engine.last_runs().is_empty() and engine.input(0) == 10
+  expect engine.query(2, count_down) == 12 and engine.last_runs() == [2, 1, 0]
+}
+
+// A query can catch `Postponed`, and then panic.
+test "a request that was cut short while it was being postponed doesn't postpone the next" {
+  var engine = cut_short(1, max_nesting: 3)
+  engine.reader.is_postponing = true
+  expect engine.query(2, count_down) == 12 and engine.last_runs() == [2, 1, 0]
 }
