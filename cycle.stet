@@ -19,11 +19,32 @@ fn cycle_reports<K: Key + Copy + Owned>(take keys: List<K>) -> List<Cycle<K>> {
 }
 
 // Returns each key on the cycle once. Each reads the next, and the last reads the first.
-pub fn Cycle.keys(self) -> List<K> { @ring.value[@start..] + @ring.value[..@start] }
+pub fn Cycle.keys(self) -> List<K> {
+  claim result.size == @ring.value.size
+  claim every steps, key in result { key == @key_after(steps) }
+
+  @ring.value[@start..] + @ring.value[..@start]
+}
+
+// The key that's this many reads along the cycle from the report's own.
+spec fn Cycle.key_after(self, steps: Int) -> K {
+  require 0 <= steps < @ring.value.size
+
+  at = @start + steps
+  @ring.value[if at < @ring.value.size { at } else { at - @ring.value.size }]
+}
 
 // Where the shared list begins depends on what was asked for first, so that mustn't show.
 pub Cycle<K> is Equal {
-  fn equals(self, other: Self) -> Bool { @keys() == other.keys() }
+  fn equals(self, other: Self) -> Bool {
+    spec size = @ring.value.size
+
+    claim result
+      == (size == other.ring.value.size
+        and every steps in 0..size { @key_after(steps) == other.key_after(steps) })
+
+    @keys() == other.keys()
+  }
 }
 
 pub Cycle<K: Shown> is Shown {

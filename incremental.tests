@@ -9,6 +9,13 @@ test "reports are equal if their keys are, wherever the cycle was entered" {
   expect cycle_reports<Int>([7, 8, 9])[1] != cycle_reports<Int>([7, 8, 9])[0]
 }
 
+test "reports that only begin alike aren't equal" {
+  rings: List<List<Int>> = [[7], [7, 8], [7, 8, 9], [7, 9, 8], [7, 8, 6]]
+  left = each(0..rings.size)
+  right = each(0..rings.size)
+  expect (cycle_reports(rings[left])[0] == cycle_reports(rings[right])[0]) == (left == right)
+}
+
 fn count_down(edit reader: Reader<Int, Int, Int>, key: Int) -> Int {
   if key == 0 { reader.input(0) else 0 } else { reader.query(key - 1) + 1 }
 }
