@@ -9,7 +9,7 @@ pub module
 
 part cycle, refresh
 
-import ./core/inputs { Inputs }
+import ./core/inputs { Inputs, Round }
 import ./core/memos { Memos, Outcome, QueryId, Step }
 
 // Works out the result for one key. It's a stored function, so it can't use a port or change

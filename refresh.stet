@@ -11,7 +11,7 @@ type Frame {
   id: QueryId,
 
   // How many of its memo's steps are known to be unchanged.
-  checked: Int = 0,
+  checked: Size = 0,
 
   // Whether its run has started, so that its memo's steps are that run's.
   has_started: Bool = false,
@@ -26,6 +26,34 @@ type Finding = settled | must_run | waits_for(QueryId)
 fn Reader.top(self) -> edit Frame { @stack[@stack.size - 1] }
 
 fn Reader.is_current(self, id: QueryId) -> Bool { @memos.at(id).confirmed_in == @inputs.round }
+
+// Whether a step would go as it did in an earlier round. For a query, that isn't known until it's
+// up to date.
+spec fn Reader.is_unchanged(self, step: Step<D>, since: Round) -> Bool {
+  match step {
+    :report(_) => true
+    :input(id) => @inputs.changed_in(id) <= since
+    :query(id) => @memos.has(id) and @is_current(id) and @memos.at(id).changed_in <= since
+  }
+}
+
+spec fn Reader.has_changed(self, step: Step<D>, since: Round) -> Bool {
+  match step {
+    :report(_) => false
+    :input(id) => @inputs.changed_in(id) > since
+    :query(id) => @memos.has(id) and @is_current(id) and @memos.at(id).changed_in > since
+  }
+}
+
+// The top query has never finished, or was postponed, or read something that has since changed.
+spec fn Reader.has_reason_to_run(self) -> Bool {
+  frame = @stack.last() else return false
+  if frame.is_on_cycle or not @memos.has(frame.id) { return false }
+  memo = @memos.at(frame.id)
+  memo.outcome is none
+    or frame.has_started
+    or (memo.steps.get(frame.checked) is some(step) and @has_changed(step, memo.confirmed_in))
+}
 
 fn Reader.refresh(edit self, id: QueryId) fails Postponed {
   if @is_current(id) { return }
@@ -92,6 +120,29 @@ fn Reader.close_cycle(edit self, position: Int) {
 
 // Checks the top query's steps, from where it last stopped.
 fn Reader.check_top(edit self) -> Finding {
+  spec before = old @top()
+  spec last_run = old @memos.at(@top().id)
+
+  claim identical(self, Reader { ..old self, stack: @stack })
+  claim @stack
+    == (old @stack).with_item_at(@stack.size - 1, Frame { ..before, checked: @top().checked })
+
+  // It passes over a step only if that's known not to have changed.
+  claim every at in before.checked..@top().checked {
+    last_run.steps.get(at) is some(step) and @is_unchanged(step, last_run.confirmed_in)
+  }
+
+  claim match result {
+    :settled => before.is_on_cycle
+      or (last_run.outcome is not none
+        and not before.has_started
+        and @top().checked >= last_run.steps.size)
+    :waits_for(id) => last_run.steps.get(@top().checked) is some(:query(read_id))
+      and read_id == id
+      and not @is_current(id)
+    :must_run => @has_reason_to_run()
+  }
+
   edit frame = @stack[@stack.size - 1]
   memo = @memos.at(frame.id)
   if frame.is_on_cycle { return :settled }
@@ -116,6 +167,7 @@ fn Reader.check_top(edit self) -> Finding {
 fn Reader.run_top(edit self) fails Postponed {
   // No query runs again in a round once it has an outcome for that round.
   require not @is_current(@top().id)
+  proved require @has_reason_to_run()
 
   if @nesting == @max_nesting {
     @is_postponing = true

@@ -22,6 +22,11 @@ pub fn Inputs.new() -> Inputs<K, V> { Inputs {} }
 
 pub fn Inputs.get(self, key: K) -> V? { (try @entries.get(key)).value }
 
+// The first round that sees an input's present value. It's 0 if the input has never been set.
+pub spec fn Inputs.changed_in(self, id: InputId) -> Round {
+  if 0 <= id < @entries.size { @entries.value_at(id).changed_in } else { 0 }
+}
+
 // Sets an input, or removes it if the value is none. Returns whether that changed it.
 pub fn Inputs.put(edit self, key: K, take value: V?) -> Bool {
   claim @get(key) == old value
@@ -65,6 +70,8 @@ pub fn Inputs.watch(edit self, key: K) -> InputId {
 pub fn Inputs.value(self, id: InputId) -> V? { @entries.value_at(id).value }
 
 pub fn Inputs.has_changed_since(self, id: InputId, round: Round) -> Bool {
+  claim result == (@changed_in(id) > round)
+
   @entries.value_at(id).changed_in > round
 }
 

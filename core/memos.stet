@@ -38,6 +38,8 @@ pub fn Memos.new() -> Memos<K, V, D> { Memos { table: Map() } }
 
 pub fn Memos.size(self) -> Size { @table.size }
 
+pub spec fn Memos.has(self, id: QueryId) -> Bool { 0 <= id < @table.size }
+
 // Returns the id of a key's memo, after adding an empty one if the key is new.
 pub fn Memos.find_or_add(edit self, key: K) -> QueryId { @table.position_or_insert(key, Memo {}) }
 
@@ -96,6 +98,14 @@ pub fn Memos.renumber_steps(edit self, inputs: Renumbering, queries: Renumbering
 // Stores what a run gave. An equal value is no change, which spares the queries that read it.
 // Failures aren't compared, since each comparison could walk a whole cycle.
 pub fn Memo.settle(edit self, take outcome: Outcome<K, V>, round: Round) {
+  claim identical(self, Memo { ..old self, outcome: some(old outcome), changed_in: @changed_in })
+
+  // A reader is told of every answer that isn't the value that it may have been given.
+  claim match (old @outcome, old outcome) {
+    (some(:value(last)), :value(value)) if last == value => @changed_in == old @changed_in
+    else => @changed_in == round
+  }
+
   is_same = @outcome is some(:value(last)) and outcome is :value(value) and value == last
   if not is_same { @changed_in = round }
   @outcome = outcome
