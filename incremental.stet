@@ -10,7 +10,7 @@ pub module
 part cycle, refresh
 
 import ./core/inputs { Inputs, Round }
-import ./core/memos { Memos, Outcome, QueryId, Step }
+import ./core/memos { Memo, Memos, Outcome, QueryId, Step }
 
 // Works out the result for one key. It's a stored function, so it can't use a port or change
 // anything but its reader.
@@ -108,12 +108,52 @@ pub fn Engine.discard_unused(edit self, rounds: Int = 1) {
 
   claim every key: K { @input(key) == (old self).input(key) }
 
+  // It keeps just the queries that were needed in those rounds, each with its answer, its
+  // diagnostics and the keys that it read.
+  claim every key: K {
+    if old @reader.memos.get(key) is some(memo)
+        and old @reader.stack.is_empty()
+        and old @reader.inputs.round - memo.confirmed_in < rounds {
+      @reader.memos.get(key) is some(kept) and is_same_memo(old @reader, memo, @reader, kept)
+    } else {
+      @reader.memos.get(key) is none
+    }
+  }
+
+  // An input that has no value takes up room only if one of those queries has read it.
+  claim every id in 0..@reader.inputs.size() {
+    @reader.inputs.value(id) is not none or @reader.memos.is_watching(id)
+  }
+
   edit reader = @reader
   reader.recover_from_panic()
   queries = reader.memos.discard_through(reader.inputs.round - rounds)
   inputs = reader.inputs.discard_missing(reader.memos.watched_inputs())
   reader.memos.renumber_steps(inputs, queries)
   reader.runs = reader.runs.map(id => queries.new_id(id))
+}
+
+// Whether two memos differ only in the ids by which their engines know the keys that they read.
+spec fn is_same_memo<K: Key + Copy + Owned, V: Equal + Copy + Owned, D: Copy + Owned>(
+  before: Reader<K, V, D>,
+  memo: Memo<K, V, D>,
+  after: Reader<K, V, D>,
+  kept: Memo<K, V, D>,
+) -> Bool {
+  identical(kept, Memo { ..memo, steps: kept.steps })
+    and kept.steps.size == memo.steps.size
+    and every at, step in memo.steps {
+      match step {
+        :input(id) => kept.steps[at] is :input(new)
+          and before.inputs.has(id)
+          and after.inputs.key(new) == before.inputs.key(id)
+        :query(id) => kept.steps[at] is :query(new)
+          and before.memos.has(id)
+          and after.memos.has(new)
+          and after.memos.key(new) == before.memos.key(id)
+        :report(_) => identical(kept.steps[at], step)
+      }
+    }
 }
 
 // Returns an input's value, or none if it isn't set. The running query depends on it either way.

@@ -20,6 +20,25 @@ fn count_down(edit reader: Reader<Int, Int, Int>, key: Int) -> Int {
   if key == 0 { reader.input(0) else 0 } else { reader.query(key - 1) + 1 }
 }
 
+fn read_input(edit reader: Reader<Int, Int, Int>, key: Int) -> Int { reader.input(key) else 0 }
+
+test "a discard frees the inputs that were removed, and the missing ones that nothing reads" {
+  var engine = Engine<Int, Int, Int>.new()
+  for key in 0..100 {
+    engine.set_input(-1, key)
+    engine.set_input(1000 + key, 1)
+    engine.remove_input(1000 + key)
+    expect engine.query(key, read_input) == 0
+    engine.discard_unused()
+
+    // These are the input -1, which is set, and the one that the latest query found missing.
+    expect engine.reader.inputs.size() == 2
+  }
+
+  engine.set_input(99, 5)
+  expect engine.query(99, read_input) == 5
+}
+
 // A test can't outlive a panic, so this leaves the engine as one inside a query would. Key 1 is
 // remembered, and key 7 is new.
 fn cut_short(key: Int, max_nesting: Int?) -> Engine<Int, Int, Int> {

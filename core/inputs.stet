@@ -22,9 +22,18 @@ pub fn Inputs.new() -> Inputs<K, V> { Inputs {} }
 
 pub fn Inputs.get(self, key: K) -> V? { (try @entries.get(key)).value }
 
+pub spec fn Inputs.has(self, id: InputId) -> Bool { 0 <= id < @entries.size }
+
+pub spec fn Inputs.key(self, id: InputId) -> K? {
+  if @has(id) { @entries.key_at(id) } else { none }
+}
+
+// Returns how many entries there are, including those for missing inputs.
+pub fn Inputs.size(self) -> Size { @entries.size }
+
 // The first round that sees an input's present value. It's 0 if the input has never been set.
 pub spec fn Inputs.changed_in(self, id: InputId) -> Round {
-  if 0 <= id < @entries.size { @entries.value_at(id).changed_in } else { 0 }
+  if @has(id) { @entries.value_at(id).changed_in } else { 0 }
 }
 
 // Sets an input, or removes it if the value is none. Returns whether that changed it.
@@ -78,6 +87,11 @@ pub fn Inputs.has_changed_since(self, id: InputId, round: Round) -> Bool {
 // Forgets the missing inputs that no query is watching.
 pub fn Inputs.discard_missing(edit self, watched: Set<InputId>) -> Renumbering {
   claim every key: K { @get(key) == (old self).get(key) }
+  claim @round == old @round and @has_changes == old @has_changes
+  claim result.relates(old @entries, @entries)
+  claim every id in 0..old @entries.size {
+    (result.get(id) is not none) == ((old self).value(id) is not none or watched.has(id))
+  }
 
   is_kept =
     List.filled_by(@entries.size, id => @entries.value_at(id).value is not none or watched.has(id))

@@ -40,6 +40,17 @@ pub fn Memos.size(self) -> Size { @table.size }
 
 pub spec fn Memos.has(self, id: QueryId) -> Bool { 0 <= id < @table.size }
 
+pub spec fn Memos.get(self, key: K) -> Memo<K, V, D>? { @table.get(key) }
+
+// Whether any memo has a step that reads this input.
+pub spec fn Memos.is_watching(self, input: InputId) -> Bool {
+  any id in 0..@table.size { @at(id).reads_input(input) }
+}
+
+pub spec fn Memo.reads_input(self, input: InputId) -> Bool {
+  any step in @steps { step is :input(id) and id == input }
+}
+
 // Returns the id of a key's memo, after adding an empty one if the key is new.
 pub fn Memos.find_or_add(edit self, key: K) -> QueryId { @table.position_or_insert(key, Memo {}) }
 
@@ -68,11 +79,29 @@ pub fn Memos.diagnostics(self, root: QueryId) -> List<D> {
 // Drops the memos that were last confirmed in this round or earlier. Confirming a memo confirms all
 // that it reads, so one that's kept never reads one that's dropped.
 pub fn Memos.discard_through(edit self, round: Round) -> Renumbering {
+  claim result.relates(old @table, @table)
+  claim every id in 0..old @table.size {
+    (result.get(id) is not none) == ((old self).at(id).confirmed_in > round)
+  }
+
+  claim every key: K {
+    identical(
+      @get(key),
+      if (old self).get(key) is some(memo) and memo.confirmed_in > round {
+        some(memo)
+      } else {
+        none
+      },
+    )
+  }
+
   is_kept = @table.map((_, memo) => memo.confirmed_in > round)
   renumbering.compact(edit @table, is_kept)
 }
 
 pub fn Memos.watched_inputs(self) -> Set<InputId> {
+  claim every input: InputId { result.has(input) == @is_watching(input) }
+
   var watched = Set<InputId>()
   for _, memo in @table {
     for step in memo.steps {
@@ -84,14 +113,55 @@ pub fn Memos.watched_inputs(self) -> Set<InputId> {
 }
 
 pub fn Memos.renumber_steps(edit self, inputs: Renumbering, queries: Renumbering) {
-  for _, edit memo in @table {
-    for edit step in memo.steps {
-      match step {
-        :input(id) => step = :input(inputs.new_id(id))
-        :query(id) => step = :query(queries.new_id(id))
-        :report(_) => {}
-      }
+  claim @table.size == old @table.size
+  claim every id in 0..@table.size {
+    @key(id) == (old self).key(id) and is_renumbered((old self).at(id), @at(id), inputs, queries)
+  }
+
+  for _, edit memo in @table { memo.renumber_steps(inputs, queries) }
+}
+
+fn Memo.renumber_steps(edit self, inputs: Renumbering, queries: Renumbering) {
+  claim is_renumbered(old self, self, inputs, queries)
+
+  for at, edit step in @steps {
+    invariant @steps.size == old @steps.size
+    invariant every done in 0..at {
+      is_same_step((old @steps)[done], @steps[done], inputs, queries)
     }
+
+    invariant every left in at..@steps.size { identical(@steps[left], (old @steps)[left]) }
+
+    match step {
+      :input(id) => step = :input(inputs.new_id(id))
+      :query(id) => step = :query(queries.new_id(id))
+      :report(_) => {}
+    }
+  }
+}
+
+// Whether a memo is as it was, except that its steps use the new ids.
+pub spec fn is_renumbered<K: Key + Copy + Owned, V: Equal + Owned, D: Copy + Owned>(
+  before: Memo<K, V, D>,
+  after: Memo<K, V, D>,
+  inputs: Renumbering,
+  queries: Renumbering,
+) -> Bool {
+  identical(after, Memo { ..before, steps: after.steps })
+    and after.steps.size == before.steps.size
+    and every at, step in after.steps { is_same_step(before.steps[at], step, inputs, queries) }
+}
+
+pub spec fn is_same_step<D: Owned>(
+  before: Step<D>,
+  after: Step<D>,
+  inputs: Renumbering,
+  queries: Renumbering,
+) -> Bool {
+  match before {
+    :input(id) => after is :input(new) and inputs.get(id) == new
+    :query(id) => after is :query(new) and queries.get(id) == new
+    :report(_) => identical(after, before)
   }
 }
 
