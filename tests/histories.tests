@@ -2,15 +2,21 @@
 import incremental { Cycle, Engine }
 import random
 import ./model { Action, Diagnostic, FreshRun, Line, Program, Read, Result }
+import ./numbered { Name, Numbered, Value }
 
-const input_count = 4
+// How large a world's programs may be, and how far on a query's usual reads go.
+data Scale { max_queries: Int, input_count: Int, reach: Int }
+
+const small = Scale { max_queries: 10, input_count: 4, reach: 3 }
+const large = Scale { max_queries: 200, input_count: 20, reach: 8 }
 
 // What a query did when a request last reached it.
 data Seen { result: Result, reads: List<Read>, round: Int, is_stale: Bool = false }
 
-type World {
+type World<K: Numbered + Key + Copy + Owned, V: Numbered + Equal + Copy + Owned> {
+  scale: Scale,
   program: Program,
-  engine: Engine<Int, Int, Diagnostic>,
+  engine: Engine<K, V, Diagnostic>,
   max_nesting: Int?,
   inputs: Map<Int, Int> = Map(),
   seen: Map<Int, Seen> = Map(),
@@ -23,17 +29,18 @@ type World {
 }
 
 // Most reads are of later keys, so that programs range from no cycles to many.
-fn random_program(edit rng: random.Rng) -> Program {
-  size = 2 + rng.below(9)
-  backward_tenths = rng.below(5)
+fn random_program(edit rng: random.Rng, scale: Scale) -> Program {
+  size = 2 + rng.below(scale.max_queries - 1)
+  backward_reads = rng.below(5)
   List.filled_by(size, key => List.filled_by(1 + rng.below(6), _ => {
     condition: Int? = if rng.below(2) == 0 { rng.below(model.value_count) } else { none }
-    other = if rng.below(10) < backward_tenths { rng.below(size) } else { key + 1 + rng.below(3) }
+    is_anywhere = rng.below(scale.max_queries) < backward_reads
+    other = if is_anywhere { rng.below(size) } else { key + 1 + rng.below(scale.reach) }
     action: Action = match rng.below(7) {
       0 => :report
       1 | 2 if other < size => :query(other)
       3 | 4 if other < size => :recover(other)
-      else => :input(rng.below(input_count))
+      else => :input(rng.below(scale.input_count))
     }
 
     Line { condition, action }
@@ -49,10 +56,10 @@ fn World.mark_readers(edit self, changed: Read) {
 fn World.change(edit self, key: Int, value: Int?) {
   is_change = @inputs.get(key) != value
   if value is some(number) {
-    expect @engine.set_input(key, number) == is_change
+    expect @engine.set_input(K.for_number(key), V.for_number(number)) == is_change
     @inputs[key] = number
   } else {
-    expect @engine.remove_input(key) == is_change
+    expect @engine.remove_input(K.for_number(key)) == is_change
     @inputs.swap_remove(key)
   }
 
@@ -64,8 +71,10 @@ fn World.change(edit self, key: Int, value: Int?) {
 
 fn World.ask(edit self, key: Int) {
   fresh = model.run_fresh(@program, @inputs, key)
-  result: Result = (:value(@engine.query(key, model.evaluate(_, _, @program)))) catch Cycle(cycle) {
-    :cycle(cycle.keys())
+  result: Result = (:value(
+    @engine.query(K.for_number(key), model.evaluate<K, V>(_, _, @program)).number()
+  )) catch Cycle(cycle) {
+    :cycle(model.numbers(cycle))
   }
 
   expect result == fresh.results[key]
@@ -74,8 +83,11 @@ fn World.ask(edit self, key: Int) {
 
 fn World.ask_for_diagnostics(edit self, key: Int) {
   fresh = model.run_fresh(@program, @inputs, key)
-  diagnostics = @engine.diagnostics(key, model.evaluate(_, _, @program)) catch Cycle(cycle) {
-    expect fresh.results[key] == :cycle(cycle.keys())
+  diagnostics = @engine.diagnostics(
+    K.for_number(key),
+    model.evaluate<K, V>(_, _, @program),
+  ) catch Cycle(cycle) {
+    expect fresh.results[key] == :cycle(model.numbers(cycle))
     return @check_runs(fresh)
   }
 
@@ -92,7 +104,7 @@ fn World.check_runs(edit self, fresh: FreshRun) {
     }
   }
 
-  runs = @engine.last_runs()
+  runs = @engine.last_runs().map(key => key.number())
   expect @max_nesting is not none or Set.of(runs).size == runs.size
   expect runs.size <= 2 * fresh.results.size
   for key in runs {
@@ -115,37 +127,61 @@ fn World.discard(edit self, rounds: Int) {
   expect @engine.last_runs() == runs
 }
 
-fn play(seed: u64, max_nesting: Int?) {
-  var rng = random.new(seed)
-  var world = World {
-    program: random_program(edit rng),
+fn World.new(edit rng: random.Rng, scale: Scale, max_nesting: Int?) -> World<K, V> {
+  World {
+    scale,
+    program: random_program(edit rng, scale),
     engine: Engine.new(max_nesting),
     max_nesting,
   }
+}
 
-  for _ in 0..100 {
-    match rng.below(11) {
-      0 => world.change(rng.below(input_count), none)
-      1..=3 => world.change(rng.below(input_count), rng.below(model.value_count))
-      4..=6 => world.ask(rng.below(world.program.size))
-      7 => world.discard(1 + rng.below(4))
-      else => world.ask_for_diagnostics(rng.below(world.program.size))
-    }
-
-    expect world.engine.memo_count() == world.seen.size
-    for key in 0..input_count { expect world.engine.input(key) == world.inputs.get(key) }
+fn World.take_step(edit self, edit rng: random.Rng) {
+  match rng.below(11) {
+    0 => @change(rng.below(@scale.input_count), none)
+    1..=3 => @change(rng.below(@scale.input_count), rng.below(model.value_count))
+    4..=6 => @ask(rng.below(@program.size))
+    7 => @discard(1 + rng.below(4))
+    else => @ask_for_diagnostics(rng.below(@program.size))
   }
+
+  expect @engine.memo_count() == @seen.size
+  for key in 0..@scale.input_count {
+    expect @engine.input(K.for_number(key)).map(it => it.number()) == @inputs.get(key)
+  }
+}
+
+fn play<K: Numbered + Key + Copy + Owned, V: Numbered + Equal + Copy + Owned>(
+  seed: u64,
+  scale: Scale,
+  max_nesting: Int?,
+) {
+  var rng = random.new(seed)
+  var world = World<K, V>.new(edit rng, scale, max_nesting)
+  for _ in 0..100 { world.take_step(edit rng) }
 }
 
 test "a thousand fixed histories keep the rules" {
   set_time_limit(120s)
-  for seed in 0..1000 { play(u64(seed), none) }
+  for seed in 0..1000 { play<Int, Int>(u64(seed), small, none) }
 }
 
-test "any history keeps the rules" (seed: u64) { play(seed, none) }
+test "any history keeps the rules" (seed: u64) { play<Int, Int>(seed, small, none) }
 
 test "postponing runs changes no answer or diagnostic" {
   set_time_limit(120s)
   max_nesting = each(1, 2, 3)
-  for seed in 0..500 { play(u64(seed), max_nesting) }
+  for seed in 0..500 { play<Int, Int>(u64(seed), small, max_nesting) }
+}
+
+test "keys and values may be variants that own memory" {
+  set_time_limit(120s)
+  max_nesting: Int? = each(none, 2)
+  for seed in 0..200 { play<Name, Value>(u64(seed), small, max_nesting) }
+}
+
+test "programs of up to 200 queries keep the rules" {
+  set_time_limit(120s)
+  max_nesting: Int? = each(none, 1, 5)
+  for seed in 0..100 { play<Int, Int>(u64(seed), large, max_nesting) }
 }

@@ -1,5 +1,6 @@
 // Small programs for the engine to run, and a plain model that runs them from scratch.
 import incremental { Cycle, Postponed, Reader }
+import ./numbered { Numbered }
 
 // A query's code is a list of lines, which work on a running total. A line that has a condition is
 // skipped unless the total equals it, so that what a query reads depends on what it has read.
@@ -20,17 +21,27 @@ fn add_input(total: Int, value: Int?) -> Int { add(total, value.map(it => it + 1
 
 fn add_cycle(total: Int, keys: [Int]) -> Int { add(total, keys[0] + keys.size) }
 
-pub fn evaluate(edit reader: Reader<Int, Int, Diagnostic>, key: Int, program: Program) -> Int {
+pub fn numbers<K: Numbered + Key + Copy + Owned>(cycle: Cycle<K>) -> List<Int> {
+  cycle.keys().map(key => key.number())
+}
+
+pub fn evaluate<K: Numbered + Key + Copy + Owned, V: Numbered + Equal + Copy + Owned>(
+  edit reader: Reader<K, V, Diagnostic>,
+  name: K,
+  program: Program,
+) -> V {
+  key = name.number()
   var total = 0
   for line in program[key] {
     if line.condition is some(wanted) and total != wanted { continue }
     match line.action {
-      :input(other) => total = add_input(total, reader.input(other))
-      :query(other) => total = add(total, reader.query(other))
+      :input(other) =>
+        total = add_input(total, reader.input(K.for_number(other)).map(it => it.number()))
+      :query(other) => total = add(total, reader.query(K.for_number(other)).number())
       :recover(other) => {
-        total = add(total, reader.query(other)) catch failure {
+        total = add(total, reader.query(K.for_number(other)).number()) catch failure {
           match failure {
-            Cycle(cycle) => add_cycle(total, cycle.keys())
+            Cycle(cycle) => add_cycle(total, numbers(cycle))
 
             // A careless query swallows this too, and carries on with a wrong total.
             Postponed => add(total, 1)
@@ -41,7 +52,7 @@ pub fn evaluate(edit reader: Reader<Int, Int, Diagnostic>, key: Int, program: Pr
     }
   }
 
-  total
+  V.for_number(total)
 }
 
 // What happens in a run that starts with nothing remembered.
