@@ -1,5 +1,5 @@
 // Takes random programs through random histories, and checks the rules of NOTES.md at each step.
-import incremental { Cycle, Engine }
+import incremental { Cycle, Engine, Evaluate }
 import random
 import ./model { Action, Diagnostic, FreshRun, Line, Program, Read, Result }
 import ./numbered { Name, Numbered, Value }
@@ -18,6 +18,11 @@ type World<K: Numbered + Key + Copy + Owned, V: Numbered + Equal + Copy + Owned>
   program: Program,
   engine: Engine<K, V, Diagnostic>,
   max_nesting: Int?,
+  is_backward: Bool = false,
+
+  // The `program` and `is_backward` of the latest request.
+  last_code: (Program, Bool)? = none,
+
   inputs: Map<Int, Int> = Map(),
   seen: Map<Int, Seen> = Map(),
 
@@ -69,10 +74,37 @@ fn World.change(edit self, key: Int, value: Int?) {
   }
 }
 
+fn World.function(self) -> Evaluate<K, V, Diagnostic> {
+  if @is_backward { return model.evaluate_backward<K, V>(_, _, @program) }
+  model.evaluate<K, V>(_, _, @program)
+}
+
+// Changes the evaluation function, or one line of its stored argument.
+fn World.change_code(edit self, edit rng: random.Rng) {
+  if rng.below(2) == 0 {
+    @is_backward = not @is_backward
+  } else {
+    edit lines = @program[rng.below(@program.size)]
+    lines[rng.below(lines.size)].action = :input(rng.below(@scale.input_count))
+  }
+}
+
+fn World.forget_answers(edit self) {
+  @seen.clear()
+  @reached.clear()
+}
+
+// Returns what a request should give. Code that was changed and then changed back is no change.
+fn World.expect_request(edit self, key: Int) -> FreshRun {
+  if @last_code != (@program, @is_backward) { @forget_answers() }
+  @last_code = (@program, @is_backward)
+  model.run_fresh(if @is_backward { model.backward(@program) } else { @program }, @inputs, key)
+}
+
 fn World.ask(edit self, key: Int) {
-  fresh = model.run_fresh(@program, @inputs, key)
+  fresh = @expect_request(key)
   result: Result = (:value(
-    @engine.query(K.for_number(key), model.evaluate<K, V>(_, _, @program)).number()
+    @engine.query(K.for_number(key), @function()).number()
   )) catch Cycle(cycle) {
     :cycle(model.numbers(cycle))
   }
@@ -82,11 +114,8 @@ fn World.ask(edit self, key: Int) {
 }
 
 fn World.ask_for_diagnostics(edit self, key: Int) {
-  fresh = model.run_fresh(@program, @inputs, key)
-  diagnostics = @engine.diagnostics(
-    K.for_number(key),
-    model.evaluate<K, V>(_, _, @program),
-  ) catch Cycle(cycle) {
+  fresh = @expect_request(key)
+  diagnostics = @engine.diagnostics(K.for_number(key), @function()) catch Cycle(cycle) {
     expect fresh.results[key] == :cycle(model.numbers(cycle))
     return @check_runs(fresh)
   }
@@ -184,4 +213,17 @@ test "programs of up to 200 queries keep the rules" {
   set_time_limit(120s)
   max_nesting: Int? = each(none, 1, 5)
   for seed in 0..100 { play<Int, Int>(u64(seed), large, max_nesting) }
+}
+
+test "the evaluation function and its stored arguments may change at any time" {
+  set_time_limit(120s)
+  max_nesting: Int? = each(none, 2)
+  for seed in 0..300 {
+    var rng = random.new(seed)
+    var world = World<Int, Int>.new(edit rng, small, max_nesting)
+    for _ in 0..100 {
+      if rng.below(8) == 0 { world.change_code(edit rng) }
+      world.take_step(edit rng)
+    }
+  }
 }

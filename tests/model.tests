@@ -55,6 +55,17 @@ pub fn evaluate<K: Numbered + Key + Copy + Owned, V: Numbered + Equal + Copy + O
   V.for_number(total)
 }
 
+// A different function with the same stored argument. It runs each query's lines backward.
+pub fn evaluate_backward<K: Numbered + Key + Copy + Owned, V: Numbered + Equal + Copy + Owned>(
+  edit reader: Reader<K, V, Diagnostic>,
+  name: K,
+  program: Program,
+) -> V {
+  evaluate(edit reader, name, backward(program))
+}
+
+pub fn backward(program: Program) -> Program { program.map(lines => lines.reversed()) }
+
 // What happens in a run that starts with nothing remembered.
 pub data FreshRun {
   program: Program,
