@@ -48,6 +48,22 @@ pub unique type Reader<K: Key + Copy + Owned, V: Equal + Copy + Owned, D: Copy +
   // Whether those calls are being stopped, because one more was needed.
   is_postponing: Bool = false,
 }
+  // The stack and the memos agree on where each query is, so none is on the stack twice.
+  claim every position, frame in @stack {
+    @memos.has(frame.id) and @memos.at(frame.id).stack_position == position
+  }
+  claim every id in 0..@memos.size() {
+    if @memos.at(id).stack_position is some(position) {
+      0 <= position < @stack.size and @stack[position].id == id
+    }
+  }
+  // A query that's up to date never goes back on the stack, which is the only place where it can
+  // run.
+  claim every id in 0..@memos.size() {
+    memo = @memos.at(id)
+    memo.confirmed_in < @inputs.round
+      or (memo.confirmed_in == @inputs.round and memo.stack_position is none)
+  }
 
 // A query runs inside the one that reads it, so a long enough chain of them overflows the stack.
 // With a `max_nesting`, a chain can be of any length. When it gets that deep, the engine stops the

@@ -87,6 +87,8 @@ fn Reader.work_down_to(edit self, base: Int) fails Postponed {
 
 // Puts a query on the stack. If it's already there, it has come to wait for itself.
 fn Reader.enter(edit self, id: QueryId) {
+  proved require @memos.has(id) and not @is_current(id)
+
   if @memos.at(id).stack_position is some(position) { return @close_cycle(position) }
   @memos.at(id).stack_position = @stack.size
   @stack.push(Frame { id })
@@ -167,7 +169,11 @@ fn Reader.check_top(edit self) -> Finding {
 fn Reader.run_top(edit self) fails Postponed {
   // No query runs again in a round once it has an outcome for that round.
   require not @is_current(@top().id)
+  proved require not @is_current(@top().id)
   proved require @has_reason_to_run()
+
+  // Only a limit on nesting can make a run start again.
+  require @max_nesting is not none or not @top().has_started
 
   if @nesting == @max_nesting {
     @is_postponing = true

@@ -17,6 +17,7 @@ pub type Inputs<K: Key + Copy + Owned, V: Equal + Copy + Owned> {
   // Whether an input has changed since the last request, so that the next one starts a round.
   has_changes: Bool = false,
 }
+  claim @round >= 1
 
 pub fn Inputs.new() -> Inputs<K, V> { Inputs {} }
 
