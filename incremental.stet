@@ -7,7 +7,7 @@
 
 pub module
 
-part cycle, refresh
+part cycle, invariants, refresh
 
 import ./core/inputs { Inputs, Round }
 import ./core/memos { Memo, Memos, Outcome, QueryId, Step }
@@ -63,6 +63,53 @@ pub unique type Reader<K: Key + Copy + Owned, V: Equal + Copy + Owned, D: Copy +
     memo = @memos.at(id)
     memo.confirmed_in < @inputs.round
       or (memo.confirmed_in == @inputs.round and memo.stack_position is none)
+  }
+  // Whatever a memo read is still there.
+  claim every id in 0..@memos.size() {
+    every step in @memos.at(id).steps { @knows(step) }
+  }
+  // Between a memo's last run and the last time that it was confirmed, nothing that it read
+  // changed. The queries that it read were confirmed too, unless they're on a cycle that has just
+  // closed.
+  claim every id in 0..@memos.size() {
+    memo = @memos.at(id)
+    if memo.stack_position is none {
+      every step in memo.steps {
+        @held(step, memo.settled_in, memo.confirmed_in)
+          and (@is_confirmed(step, memo.confirmed_in)
+            or (@is_under_way(step) and memo.settled_in == @inputs.round))
+      }
+    }
+  }
+  // While a memo is being checked, the steps that have passed hold for this round too.
+  claim every frame in @stack {
+    if @memos.has(frame.id) and not frame.has_started and not frame.is_on_cycle {
+      memo = @memos.at(frame.id)
+      every at, step in memo.steps {
+        if at < frame.checked {
+          @held(step, memo.settled_in, @inputs.round) and @is_confirmed(step, @inputs.round)
+        } else {
+          @held(step, memo.settled_in, memo.confirmed_in)
+        }
+      }
+    }
+  }
+  // A run only reads queries that are up to date, or that it's waiting for.
+  claim every frame in @stack {
+    if @memos.has(frame.id) and (frame.has_started or frame.is_on_cycle) {
+      every step in @memos.at(frame.id).steps {
+        @is_confirmed(step, @inputs.round) or @is_under_way(step)
+      }
+    }
+  }
+  // Each query on the stack is reading the next.
+  claim every position in 1..@stack.size { @awaited(@stack[position - 1]) == @stack[position].id }
+  // A query that's found on a cycle has failed, whatever it goes on to do.
+  claim every frame in @stack {
+    if @memos.has(frame.id) and frame.is_on_cycle {
+      @memos.at(frame.id).outcome is some(:failure(_))
+        and @memos.at(frame.id).settled_in == @inputs.round
+    }
   }
 
 // A query runs inside the one that reads it, so a long enough chain of them overflows the stack.
@@ -138,15 +185,48 @@ pub fn Engine.discard_unused(edit self, rounds: Int = 1) {
 
   // An input that has no value takes up room only if one of those queries has read it.
   claim every id in 0..@reader.inputs.size() {
-    @reader.inputs.value(id) is not none or @reader.memos.is_watching(id)
+    @reader.inputs.is_set(id) or @reader.memos.is_watching(id)
   }
 
   edit reader = @reader
   reader.recover_from_panic()
+  spec before = reader
   queries = reader.memos.discard_through(reader.inputs.round - rounds)
   inputs = reader.inputs.discard_missing(reader.memos.watched_inputs())
   reader.memos.renumber_steps(inputs, queries)
   reader.runs = reader.runs.map(id => queries.new_id(id))
+
+  // What's kept has only moved. These steps make the proofs of Reader's claims much quicker.
+  prove every id in 0..before.inputs.size() {
+    if inputs.get(id) is some(new) {
+      reader.inputs.has(new) and reader.inputs.changed_in(new) == before.inputs.changed_in(id)
+    }
+  }
+
+  prove every id in 0..before.memos.size() {
+    if queries.get(id) is some(new) {
+      reader.memos.has(new)
+        and memos.is_renumbered(before.memos.at(id), reader.memos.at(new), inputs, queries)
+    }
+  }
+
+  prove every id in 0..reader.memos.size() {
+    before.memos.has(queries.old_id(id))
+      and queries.get(queries.old_id(id)) == id
+      and before.memos.at(queries.old_id(id)).stack_position is none
+  }
+
+  prove every id in 0..reader.memos.size() {
+    memo = reader.memos.at(id)
+    every at, step in memo.steps {
+      earlier = before.memos.at(queries.old_id(id)).steps[at]
+      memos.is_same_step(earlier, step, inputs, queries)
+        and before.held(earlier, memo.settled_in, memo.confirmed_in)
+        and before.is_confirmed(earlier, memo.confirmed_in)
+        and reader.held(step, memo.settled_in, memo.confirmed_in)
+        and reader.is_confirmed(step, memo.confirmed_in)
+    }
+  }
 }
 
 // Whether two memos differ only in the ids by which their engines know the keys that they read.
@@ -184,11 +264,12 @@ pub fn Reader.input(edit self, key: K) -> V? {
 // If the running query is on a cycle, it fails even if it catches the failure, and so do its later
 // calls of this method. A query that only reads from a cycle may catch it and carry on.
 pub fn Reader.query(edit self, key: K) -> V fails Cycle<K> | Postponed {
+  require @is_postponing or @top().has_started
+
   if @is_postponing { fail Postponed {} }
   @fail_if_on_cycle()
   id = @memos.find_or_add(key)
-  @record(:query(id))
-  @refresh(id)
+  if @is_current(id) { @record(:query(id)) } else { @refresh(id) }
   @fail_if_on_cycle()
   @answer(id)
 }
@@ -226,6 +307,9 @@ fn Reader.forget_answers(edit self) {
 
 // A run that catches its own cycle, or its postponement, is over as far as the engine is concerned.
 fn Reader.record(edit self, take step: Step<D>) {
+  require @is_postponing or @top().has_started
+  proved require @knows(step) and @is_confirmed(step, @inputs.round)
+
   if @is_postponing or @top().is_on_cycle { return }
   @memos.at(@top().id).steps.push(step)
 }

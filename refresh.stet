@@ -56,6 +56,9 @@ spec fn Reader.has_reason_to_run(self) -> Bool {
 }
 
 fn Reader.refresh(edit self, id: QueryId) fails Postponed {
+  proved require @memos.has(id)
+  proved require if @stack.last() is some(frame) { frame.has_started and not frame.is_on_cycle }
+
   if @is_current(id) { return }
   base = @stack.size
   @enter(id)
@@ -88,36 +91,90 @@ fn Reader.work_down_to(edit self, base: Int) fails Postponed {
 // Puts a query on the stack. If it's already there, it has come to wait for itself.
 fn Reader.enter(edit self, id: QueryId) {
   proved require @memos.has(id) and not @is_current(id)
+  proved require if @stack.last() is some(frame) {
+    not frame.is_on_cycle and (frame.has_started or @awaited(frame) == id)
+  }
+
+  // A run's read is recorded here, so that it never names a query that nothing is working on.
+  if @stack.last() is some(frame) and frame.has_started {
+    @memos.at(frame.id).steps.push(:query(id))
+  }
 
   if @memos.at(id).stack_position is some(position) { return @close_cycle(position) }
   @memos.at(id).stack_position = @stack.size
   @stack.push(Frame { id })
 }
 
+// Marks the top query as up to date.
 fn Reader.leave(edit self) {
+  proved require @is_top_finished()
+
   frame = @stack.pop() else panic("only a query that was entered is left")
   edit memo = @memos.at(frame.id)
   memo.stack_position = none
   memo.confirmed_in = @inputs.round
 }
 
+// The top query has a new outcome, or else all the steps that led to its old one have passed.
+spec fn Reader.is_top_finished(self) -> Bool {
+  frame = @stack.last() else return false
+  if not @memos.has(frame.id) { return false }
+  memo = @memos.at(frame.id)
+  memo.outcome is not none
+    and if frame.has_started or frame.is_on_cycle {
+      memo.settled_in == @inputs.round
+    } else {
+      frame.checked >= memo.steps.size
+    }
+}
+
 // Fails every query from this position to the top of the stack. None of them can finish without the
 // next, so the same ones fail whichever was asked for first.
 fn Reader.close_cycle(edit self, position: Int) {
-  for edit frame in @stack[position..] { frame.is_on_cycle = true }
-  members = @stack[position..]
+  proved require 0 <= position < @stack.size and @awaited(@top()) == @stack[position].id
 
   // If remembered steps led all the way round, the memos already have this cycle.
-  if not members.any(frame => frame.has_started) { return }
+  if @stack[position..].all(
+    frame => not frame.has_started and @memos.at(frame.id).outcome is some(:failure(_))
+  ) {
+    for member in position..@stack.size {
+      invariant @stack.size == old @stack.size
+      invariant every at, frame in @stack { frame.id == (old @stack)[at].id }
+      invariant @awaited(@top()) == @stack[position].id
+      invariant every at in position..@stack.size {
+        @memos.at(@stack[at].id).outcome is some(:failure(_))
+      }
 
-  reports = cycle_reports(members.map(frame => copy @memos.key(frame.id)))
-  for index, frame in members {
-    edit memo = @memos.at(frame.id)
-    memo.settle(:failure(reports[index]), @inputs.round)
+      @stop_on_cycle(member)
+    }
 
-    // A fresh run would stop at the step that's being checked.
-    if not frame.has_started { memo.steps.truncate(frame.checked + 1) }
+    return
   }
+
+  reports = cycle_reports(@stack[position..].map(frame => copy @memos.key(frame.id)))
+  for index, report in reports {
+    invariant @stack.size == old @stack.size
+    invariant every at, frame in @stack { frame.id == (old @stack)[at].id }
+    invariant @awaited(@top()) == @stack[position].id
+
+    @memos.at(@stack[position + index].id).settle(:failure(report), @inputs.round)
+    @stop_on_cycle(position + index)
+  }
+}
+
+// Ends the work on a query whose memo has the report of a cycle that it's on.
+fn Reader.stop_on_cycle(edit self, position: Int) {
+  proved require 0 <= position < @stack.size
+  proved require @memos.at(@stack[position].id).outcome is some(:failure(_))
+  proved require @awaited(@stack[position]) is some(next) and @is_under_way(:query(next))
+
+  edit frame = @stack[position]
+  edit memo = @memos.at(frame.id)
+  frame.is_on_cycle = true
+  memo.settled_in = proof_only(@inputs.round)
+
+  // A fresh run would stop at the step that's being checked.
+  if not frame.has_started { memo.steps.truncate(frame.checked + 1) }
 }
 
 // Checks the top query's steps, from where it last stopped.
@@ -139,7 +196,9 @@ fn Reader.check_top(edit self) -> Finding {
       or (last_run.outcome is not none
         and not before.has_started
         and @top().checked >= last_run.steps.size)
-    :waits_for(id) => last_run.steps.get(@top().checked) is some(:query(read_id))
+    :waits_for(id) => not before.has_started
+      and not before.is_on_cycle
+      and last_run.steps.get(@top().checked) is some(:query(read_id))
       and read_id == id
       and not @is_current(id)
     :must_run => @has_reason_to_run()
@@ -175,6 +234,8 @@ fn Reader.run_top(edit self) fails Postponed {
   // Only a limit on nesting can make a run start again.
   require @max_nesting is not none or not @top().has_started
 
+  claim if succeeds { @is_top_finished() }
+
   if @nesting == @max_nesting {
     @is_postponing = true
     fail Postponed {}
@@ -190,6 +251,7 @@ fn Reader.run_top(edit self) fails Postponed {
   @nesting -= 1
 
   if @is_postponing { fail Postponed {} }
+  if @top().id != id or not @top().has_started { panic("a run that ends is on top of the stack") }
   if @top().is_on_cycle { return }
   @memos.at(id).settle(outcome else panic("only the engine may postpone a run"), @inputs.round)
 }

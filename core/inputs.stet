@@ -25,6 +25,10 @@ pub fn Inputs.get(self, key: K) -> V? { (try @entries.get(key)).value }
 
 pub spec fn Inputs.has(self, id: InputId) -> Bool { 0 <= id < @entries.size }
 
+pub spec fn Inputs.is_set(self, id: InputId) -> Bool {
+  @has(id) and @entries.value_at(id).value is not none
+}
+
 pub spec fn Inputs.key(self, id: InputId) -> K? {
   if @has(id) { @entries.key_at(id) } else { none }
 }
@@ -91,7 +95,7 @@ pub fn Inputs.discard_missing(edit self, watched: Set<InputId>) -> Renumbering {
   claim @round == old @round and @has_changes == old @has_changes
   claim result.relates(old @entries, @entries)
   claim every id in 0..old @entries.size {
-    (result.get(id) is not none) == ((old self).value(id) is not none or watched.has(id))
+    (result.get(id) is not none) == ((old self).is_set(id) or watched.has(id))
   }
 
   is_kept =

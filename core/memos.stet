@@ -26,6 +26,9 @@ pub data Memo<K: Key + Copy + Owned, V: Equal + Owned, D: Copy + Owned> {
   // The last round in which the answer became different.
   changed_in: Round = 0,
 
+  // The last round in which the outcome was worked out, by a run or by closing a cycle.
+  settled_in: ProofOnly<Round> = proof_only(0),
+
   // Where the query is on the engine's stack, while it's being brought up to date.
   stack_position: Int? = none,
 }
@@ -168,7 +171,12 @@ pub spec fn is_same_step<D: Owned>(
 // Stores what a run gave. An equal value is no change, which spares the queries that read it.
 // Failures aren't compared, since each comparison could walk a whole cycle.
 pub fn Memo.settle(edit self, take outcome: Outcome<K, V>, round: Round) {
-  claim identical(self, Memo { ..old self, outcome: some(old outcome), changed_in: @changed_in })
+  claim identical(self, Memo {
+    ..old self,
+    outcome: some(old outcome),
+    changed_in: @changed_in,
+    settled_in: proof_only(round),
+  })
 
   // A reader is told of every answer that isn't the value that it may have been given.
   claim match (old @outcome, old outcome) {
@@ -179,4 +187,5 @@ pub fn Memo.settle(edit self, take outcome: Outcome<K, V>, round: Round) {
   is_same = @outcome is some(:value(last)) and outcome is :value(value) and value == last
   if not is_same { @changed_in = round }
   @outcome = outcome
+  @settled_in = proof_only(round)
 }

@@ -1,0 +1,39 @@
+// The terms of the claims below Reader, which say why an answer that's reused is never stale.
+
+part of incremental
+
+// What a step read is still in the engine's tables.
+spec fn Reader.knows(self, step: Step<D>) -> Bool {
+  match step {
+    :input(id) => @inputs.has(id)
+    :query(id) => @memos.has(id)
+    :report(_) => true
+  }
+}
+
+// What a step read didn't last change after one round, and by another.
+spec fn Reader.held(self, step: Step<D>, after: Round, through: Round) -> Bool {
+  match step {
+    :input(id) => not (after < @inputs.changed_in(id) <= through)
+    :query(id) => @memos.has(id) and not (after < @memos.at(id).changed_in <= through)
+    :report(_) => true
+  }
+}
+
+// If a step read a query, that has been confirmed in this round or a later one.
+spec fn Reader.is_confirmed(self, step: Step<D>, round: Round) -> Bool {
+  if step is :query(id) { @memos.has(id) and @memos.at(id).confirmed_in >= round } else { true }
+}
+
+// The step read a query that's on the stack.
+spec fn Reader.is_under_way(self, step: Step<D>) -> Bool {
+  step is :query(id) and @memos.has(id) and @memos.at(id).stack_position is not none
+}
+
+// The query that a frame has got as far as reading, if it has.
+spec fn Reader.awaited(self, frame: Frame) -> QueryId? {
+  if not @memos.has(frame.id) { return none }
+  steps = @memos.at(frame.id).steps
+  at = if frame.has_started { steps.size - 1 } else { frame.checked }
+  if steps.get(at) is some(:query(id)) { id } else { none }
+}
