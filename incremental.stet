@@ -64,6 +64,11 @@ pub unique type Reader<K: Key + Copy + Owned, V: Equal + Copy + Owned, D: Copy +
     memo.confirmed_in < @inputs.round
       or (memo.confirmed_in == @inputs.round and memo.stack_position is none)
   }
+  // A query that's up to date has a result or a failure.
+  claim every id in 0..@memos.size() {
+    @memos.at(id).changed_in <= @inputs.round
+      and (@memos.at(id).confirmed_in < @inputs.round or @memos.at(id).outcome is not none)
+  }
   // Whatever a memo read is still there.
   claim every id in 0..@memos.size() {
     every step in @memos.at(id).steps { @knows(step) }
@@ -144,6 +149,13 @@ pub fn Engine.input(self, key: K) -> V? { @reader.inputs.get(key) }
 // Returns a query's result. If `evaluate` isn't equal to the last request's, as when one of its
 // stored arguments differs, the engine first forgets every answer.
 pub fn Engine.query(edit self, key: K, take evaluate: Evaluate<K, V, D>) -> V fails Cycle<K> {
+  claim @reader.has_answered(key)
+  claim @reader.memos.get(key) is some(memo) and match memo.outcome {
+    some(:value(value)) => succeeds and identical(result, value)
+    some(:failure(cycle)) => if fails Cycle(found) { identical(found, cycle) } else { false }
+    none => false
+  }
+
   id = @reader.request(key, evaluate)
   @reader.answer(id)
 }
@@ -152,6 +164,9 @@ pub fn Engine.query(edit self, key: K, take evaluate: Evaluate<K, V, D>) -> V fa
 // fresh run would report them. It's a request, and fails when `query` would.
 pub fn Engine.diagnostics(edit self, key: K, take evaluate: Evaluate<K, V, D>) -> List<D>
     fails Cycle<K> {
+  claim @reader.has_answered(key)
+  claim @reader.memos.get(key) is some(memo) and succeeds == (memo.outcome is some(:value(_)))
+
   id = @reader.request(key, evaluate)
   @reader.check_success(id)
   @reader.memos.diagnostics(id)
@@ -229,6 +244,21 @@ pub fn Engine.discard_unused(edit self, rounds: Int = 1) {
   }
 }
 
+// The key is up to date, and so is every query that an up-to-date one read. None of them read an
+// input or a query that has changed since its own outcome was worked out.
+spec fn Reader.has_answered(self, key: K) -> Bool {
+  @stack.is_empty()
+    and @memos.get(key) is some(own)
+    and own.confirmed_in == @inputs.round
+    and every id in 0..@memos.size() {
+      memo = @memos.at(id)
+      if memo.confirmed_in == @inputs.round {
+        memo.outcome is not none
+          and every step in memo.steps { @is_unchanged(step, memo.settled_in) }
+      }
+    }
+}
+
 // Whether two memos differ only in the ids by which their engines know the keys that they read.
 spec fn is_same_memo<K: Key + Copy + Owned, V: Equal + Copy + Owned, D: Copy + Owned>(
   before: Reader<K, V, D>,
@@ -278,6 +308,8 @@ pub fn Reader.query(edit self, key: K) -> V fails Cycle<K> | Postponed {
 pub fn Reader.report(edit self, take diagnostic: D) { @record(:report(Box.of(diagnostic))) }
 
 fn Reader.request(edit self, key: K, take evaluate: Evaluate<K, V, D>) -> QueryId {
+  claim @has_answered(key) and @memos.has(result) and @memos.key(result) == key
+
   @recover_from_panic()
   if @evaluate is not some(last) or last.read(function => function != evaluate) {
     @forget_answers()
@@ -288,6 +320,12 @@ fn Reader.request(edit self, key: K, take evaluate: Evaluate<K, V, D>) -> QueryI
   @runs.clear()
   id = @memos.find_or_add(key)
   @refresh(id) catch Postponed { @resume() }
+
+  // A proof can't follow an evaluation function, so it doesn't know that these were left alone.
+  if not @is_current(id) or @memos.key(id) != key or @inputs.has_changes {
+    panic("a request brings its key up to date, and changes no input")
+  }
+
   id
 }
 

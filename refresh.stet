@@ -68,6 +68,8 @@ fn Reader.refresh(edit self, id: QueryId) fails Postponed {
 // Finishes a request whose runs were postponed. Their frames have stayed on the stack, so a cycle
 // through them is still found.
 fn Reader.resume(edit self) {
+  claim if old @is_postponing { @stack.is_empty() }
+
   while @is_postponing {
     @is_postponing = false
     @work_down_to(0) catch Postponed {}
@@ -76,6 +78,8 @@ fn Reader.resume(edit self) {
 
 // Checking uses the engine's own stack, so only runs nest on the machine's.
 fn Reader.work_down_to(edit self, base: Int) fails Postponed {
+  claim if succeeds { @stack.size <= base } else { @is_postponing }
+
   while @stack.size > base {
     match @check_top() {
       :settled => @leave()

@@ -15,9 +15,13 @@ pub type Inputs<K: Key + Copy + Owned, V: Equal + Copy + Owned> {
   pub readonly round: Round = 1,
 
   // Whether an input has changed since the last request, so that the next one starts a round.
-  has_changes: Bool = false,
+  pub readonly has_changes: Bool = false,
 }
   claim @round >= 1
+  // The next request's round sees every change.
+  claim every id in 0..@entries.size {
+    @entries.value_at(id).changed_in <= @round + Int(@has_changes)
+  }
 
 pub fn Inputs.new() -> Inputs<K, V> { Inputs {} }
 
