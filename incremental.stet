@@ -284,6 +284,12 @@ spec fn is_same_memo<K: Key + Copy + Owned, V: Equal + Copy + Owned, D: Copy + O
 
 // Returns an input's value, or none if it isn't set. The running query depends on it either way.
 pub fn Reader.input(edit self, key: K) -> V? {
+  claim identical(result, (old self).inputs.get(key))
+  claim every other: K { identical(@inputs.get(other), (old self).inputs.get(other)) }
+  claim if (old self).recorder() is some(running) {
+    @added_step(old self, running) is some(:input(id)) and @inputs.key(id) == key
+  }
+
   id = @inputs.watch(key)
   @record(:input(id))
   @inputs.value(id)
@@ -294,18 +300,36 @@ pub fn Reader.input(edit self, key: K) -> V? {
 // If the running query is on a cycle, it fails even if it catches the failure, and so do its later
 // calls of this method. A query that only reads from a cycle may catch it and carry on.
 pub fn Reader.query(edit self, key: K) -> V fails Cycle<K> | Postponed {
-  require @is_postponing or @top().has_started
-
   if @is_postponing { fail Postponed {} }
   @fail_if_on_cycle()
-  id = @memos.find_or_add(key)
-  if @is_current(id) { @record(:query(id)) } else { @refresh(id) }
+  base = @stack.size
+  id = @begin_read(key)
+  @work_down_to(base)
   @fail_if_on_cycle()
   @answer(id)
 }
 
 // Attaches a diagnostic to the running query. It doesn't affect the query's result.
-pub fn Reader.report(edit self, take diagnostic: D) { @record(:report(Box.of(diagnostic))) }
+pub fn Reader.report(edit self, take diagnostic: D) {
+  claim if (old self).recorder() is some(running) {
+    @added_step(old self, running) is some(:report(kept)) and identical(kept.value, diagnostic)
+  }
+
+  @record(:report(Box.of(diagnostic)))
+}
+
+// Records that the running query reads another, and puts that on the stack unless it's up to date.
+fn Reader.begin_read(edit self, key: K) -> QueryId {
+  require @top().has_started
+  proved require not @is_postponing and not @top().is_on_cycle
+
+  claim @memos.has(result) and @memos.key(result) == key
+  claim @added_step(old self, old @top().id) is some(:query(id)) and id == result
+
+  id = @memos.find_or_add(key)
+  if @is_current(id) { @record(:query(id)) } else { @enter(id) }
+  id
+}
 
 fn Reader.request(edit self, key: K, take evaluate: Evaluate<K, V, D>) -> QueryId {
   claim @has_answered(key) and @memos.has(result) and @memos.key(result) == key

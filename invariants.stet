@@ -37,3 +37,24 @@ spec fn Reader.awaited(self, frame: Frame) -> QueryId? {
   at = if frame.has_started { steps.size - 1 } else { frame.checked }
   if steps.get(at) is some(:query(id)) { id } else { none }
 }
+
+// The query that a read or a report belongs to, unless its run is over.
+spec fn Reader.recorder(self) -> QueryId? {
+  if not @is_postponing and @stack.last() is some(frame) and not frame.is_on_cycle {
+    frame.id
+  } else {
+    none
+  }
+}
+
+// The step that a memo has gained, if it has gained just one and kept the others.
+spec fn Reader.added_step(self, before: Reader<K, V, D>, id: QueryId) -> Step<D>? {
+  if not @memos.has(id) or not before.memos.has(id) { return none }
+  steps = @memos.at(id).steps
+  earlier = before.memos.at(id).steps
+  if steps.size == earlier.size + 1 and identical(steps[..earlier.size], earlier) {
+    steps.last()
+  } else {
+    none
+  }
+}

@@ -55,14 +55,13 @@ spec fn Reader.has_reason_to_run(self) -> Bool {
     or (memo.steps.get(frame.checked) is some(step) and @has_changed(step, memo.confirmed_in))
 }
 
+// Starts on the query that a request asks for.
 fn Reader.refresh(edit self, id: QueryId) fails Postponed {
-  proved require @memos.has(id)
-  proved require if @stack.last() is some(frame) { frame.has_started and not frame.is_on_cycle }
+  proved require @memos.has(id) and @stack.is_empty()
 
   if @is_current(id) { return }
-  base = @stack.size
   @enter(id)
-  @work_down_to(base)
+  @work_down_to(0)
 }
 
 // Finishes a request whose runs were postponed. Their frames have stayed on the stack, so a cycle
@@ -137,13 +136,41 @@ spec fn Reader.is_top_finished(self) -> Bool {
 fn Reader.close_cycle(edit self, position: Int) {
   proved require 0 <= position < @stack.size and @awaited(@top()) == @stack[position].id
 
+  // No other query is touched, and a run keeps the steps that it has taken.
+  claim @stack.size == old @stack.size and @memos.size() == old @memos.size()
+  claim every at, frame in @stack {
+    frame
+      == Frame { ..(old @stack)[at], is_on_cycle: at >= position or (old @stack)[at].is_on_cycle }
+  }
+
+  claim every id in 0..@memos.size() { @memos.key(id) == (old @memos).key(id) }
+  claim every frame in @stack {
+    if frame.has_started {
+      identical(@memos.at(frame.id).steps, (old @memos).at(frame.id).steps)
+    }
+  }
+
   // If remembered steps led all the way round, the memos already have this cycle.
   if @stack[position..].all(
     frame => not frame.has_started and @memos.at(frame.id).outcome is some(:failure(_))
   ) {
     for member in position..@stack.size {
       invariant @stack.size == old @stack.size
-      invariant every at, frame in @stack { frame.id == (old @stack)[at].id }
+      invariant every at, frame in @stack {
+        frame == Frame {
+          ..(old @stack)[at],
+          is_on_cycle: position <= at < member or (old @stack)[at].is_on_cycle,
+        }
+      }
+
+      invariant @memos.size() == old @memos.size()
+      invariant every id in 0..@memos.size() { @memos.key(id) == (old @memos).key(id) }
+      invariant every frame in @stack {
+        if frame.has_started {
+          identical(@memos.at(frame.id).steps, (old @memos).at(frame.id).steps)
+        }
+      }
+
       invariant @awaited(@top()) == @stack[position].id
       invariant every at in position..@stack.size {
         @memos.at(@stack[at].id).outcome is some(:failure(_))
@@ -158,7 +185,21 @@ fn Reader.close_cycle(edit self, position: Int) {
   reports = cycle_reports(@stack[position..].map(frame => copy @memos.key(frame.id)))
   for index, report in reports {
     invariant @stack.size == old @stack.size
-    invariant every at, frame in @stack { frame.id == (old @stack)[at].id }
+    invariant every at, frame in @stack {
+      frame == Frame {
+        ..(old @stack)[at],
+        is_on_cycle: position <= at < position + index or (old @stack)[at].is_on_cycle,
+      }
+    }
+
+    invariant @memos.size() == old @memos.size()
+    invariant every id in 0..@memos.size() { @memos.key(id) == (old @memos).key(id) }
+    invariant every frame in @stack {
+      if frame.has_started {
+        identical(@memos.at(frame.id).steps, (old @memos).at(frame.id).steps)
+      }
+    }
+
     invariant @awaited(@top()) == @stack[position].id
 
     @memos.at(@stack[position + index].id).settle(:failure(report), @inputs.round)
