@@ -58,3 +58,21 @@ spec fn Reader.added_step(self, before: Reader<K, V, D>, id: QueryId) -> Step<D>
     none
   }
 }
+
+// The frames in a range have been marked as on a cycle. No other query has been touched, and no run
+// has lost a step.
+spec fn Reader.has_stopped_only(self, before: Reader<K, V, D>, from: Int, to: Int) -> Bool {
+  @stack.size == before.stack.size
+    and @memos.size() == before.memos.size()
+    and (every at, frame in before.stack {
+      @stack[at] == Frame { ..frame, is_on_cycle: from <= at < to or frame.is_on_cycle }
+        and (not frame.has_started
+          or (@memos.has(frame.id)
+            and identical(@memos.at(frame.id).steps, before.memos.at(frame.id).steps)))
+    })
+    and every id in 0..@memos.size() {
+      @memos.key(id) == before.memos.key(id)
+        and ((before.memos.at(id).stack_position is some(at) and from <= at < to)
+          or identical(@memos.at(id), before.memos.at(id)))
+    }
+}

@@ -134,83 +134,56 @@ spec fn Reader.is_top_finished(self) -> Bool {
 // Fails every query from this position to the top of the stack. None of them can finish without the
 // next, so the same ones fail whichever was asked for first.
 fn Reader.close_cycle(edit self, position: Int) {
+  // The top query reads this one. By Reader's claims, each of the others reads the next.
   proved require 0 <= position < @stack.size and @awaited(@top()) == @stack[position].id
 
-  // No other query is touched, and a run keeps the steps that it has taken.
-  claim @stack.size == old @stack.size and @memos.size() == old @memos.size()
-  claim every at, frame in @stack {
-    frame
-      == Frame { ..(old @stack)[at], is_on_cycle: at >= position or (old @stack)[at].is_on_cycle }
-  }
+  spec ring = (old @stack)[position..].map(frame => (old @memos).key(frame.id))
 
-  claim every id in 0..@memos.size() { @memos.key(id) == (old @memos).key(id) }
-  claim every frame in @stack {
-    if frame.has_started {
-      identical(@memos.at(frame.id).steps, (old @memos).at(frame.id).steps)
+  claim @has_stopped_only(old self, position, @stack.size)
+
+  // If a run had a part in closing it, each member reports just these keys, starting with its own.
+  claim if (old @stack)[position..].any(frame => frame.has_started) {
+    every index in 0..ring.size {
+      @memos.at(@stack[position + index].id).outcome is some(:failure(report))
+        and report.keys() == ring[index..] + ring[..index]
     }
   }
 
   // If remembered steps led all the way round, the memos already have this cycle.
-  if @stack[position..].all(
-    frame => not frame.has_started and @memos.at(frame.id).outcome is some(:failure(_))
-  ) {
-    for member in position..@stack.size {
-      invariant @stack.size == old @stack.size
-      invariant every at, frame in @stack {
-        frame == Frame {
-          ..(old @stack)[at],
-          is_on_cycle: position <= at < member or (old @stack)[at].is_on_cycle,
-        }
-      }
-
-      invariant @memos.size() == old @memos.size()
-      invariant every id in 0..@memos.size() { @memos.key(id) == (old @memos).key(id) }
-      invariant every frame in @stack {
-        if frame.has_started {
-          identical(@memos.at(frame.id).steps, (old @memos).at(frame.id).steps)
-        }
-      }
-
-      invariant @awaited(@top()) == @stack[position].id
-      invariant every at in position..@stack.size {
-        @memos.at(@stack[at].id).outcome is some(:failure(_))
-      }
-
-      @stop_on_cycle(member)
-    }
-
-    return
+  is_remembered = @stack[position..].all(frame => not frame.has_started and @has_failed(frame.id))
+  reports = if is_remembered {
+    []
+  } else {
+    cycle_reports(@stack[position..].map(frame => copy @memos.key(frame.id)))
   }
 
-  reports = cycle_reports(@stack[position..].map(frame => copy @memos.key(frame.id)))
-  for index, report in reports {
-    invariant @stack.size == old @stack.size
-    invariant every at, frame in @stack {
-      frame == Frame {
-        ..(old @stack)[at],
-        is_on_cycle: position <= at < position + index or (old @stack)[at].is_on_cycle,
-      }
-    }
-
-    invariant @memos.size() == old @memos.size()
-    invariant every id in 0..@memos.size() { @memos.key(id) == (old @memos).key(id) }
-    invariant every frame in @stack {
-      if frame.has_started {
-        identical(@memos.at(frame.id).steps, (old @memos).at(frame.id).steps)
-      }
-    }
-
+  for member in position..@stack.size {
+    invariant @has_stopped_only(old self, position, member)
     invariant @awaited(@top()) == @stack[position].id
+    invariant if is_remembered {
+      every at in position..@stack.size { @has_failed(@stack[at].id) }
+    }
 
-    @memos.at(@stack[position + index].id).settle(:failure(report), @inputs.round)
-    @stop_on_cycle(position + index)
+    invariant if not is_remembered {
+      every at in position..member {
+        identical(@memos.at(@stack[at].id).outcome, some(:failure(reports[at - position])))
+      }
+    }
+
+    if not is_remembered {
+      @memos.at(@stack[member].id).settle(:failure(reports[member - position]), @inputs.round)
+    }
+
+    @stop_on_cycle(member)
   }
 }
+
+fn Reader.has_failed(self, id: QueryId) -> Bool { @memos.at(id).outcome is some(:failure(_)) }
 
 // Ends the work on a query whose memo has the report of a cycle that it's on.
 fn Reader.stop_on_cycle(edit self, position: Int) {
   proved require 0 <= position < @stack.size
-  proved require @memos.at(@stack[position].id).outcome is some(:failure(_))
+  proved require @has_failed(@stack[position].id)
   proved require @awaited(@stack[position]) is some(next) and @is_under_way(:query(next))
 
   edit frame = @stack[position]
