@@ -69,6 +69,11 @@ pub unique type Reader<K: Key + Copy + Owned, V: Equal + Copy + Owned, D: Copy +
     @memos.at(id).changed_in <= @inputs.round
       and (@memos.at(id).confirmed_in < @inputs.round or @memos.at(id).outcome is not none)
   }
+  // The latest request's runs are for queries that are up to date, or still on the stack.
+  claim every id in @runs {
+    @memos.has(id)
+      and (@memos.at(id).confirmed_in == @inputs.round or @memos.at(id).stack_position is not none)
+  }
   // Whatever a memo read is still there.
   claim every id in 0..@memos.size() {
     every step in @memos.at(id).steps { @knows(step) }
@@ -183,6 +188,9 @@ pub fn Engine.memo_count(self) -> Size { @reader.memos.size() }
 // even if inputs have changed since. It takes time in proportion to all that the engine holds.
 pub fn Engine.discard_unused(edit self, rounds: Int = 1) {
   require rounds >= 1
+
+  // That includes a call that follows a panic in a query.
+  claim never panics
 
   claim every key: K { @input(key) == (old self).input(key) }
 
