@@ -172,6 +172,12 @@ pub fn Engine.diagnostics(edit self, key: K, take evaluate: Evaluate<K, V, D>) -
   claim @reader.has_answered(key)
   claim @reader.memos.get(key) is some(memo) and succeeds == (memo.outcome is some(:value(_)))
 
+  claim if succeeds {
+    any id in 0..@reader.memos.size() {
+      @reader.memos.key(id) == key and @reader.memos.are_diagnostics(id, result)
+    }
+  }
+
   id = @reader.request(key, evaluate)
   @reader.check_success(id)
   @reader.memos.diagnostics(id)

@@ -1,4 +1,7 @@
 // What the engine remembers of each query: its answer, and the steps that led to it.
+
+part diagnostics
+
 import ../incremental { Cycle }
 import ./inputs { InputId, Round }
 import ./renumbering { Renumbering }
@@ -60,24 +63,6 @@ pub fn Memos.find_or_add(edit self, key: K) -> QueryId { @table.position_or_inse
 pub fn Memos.key(self, id: QueryId) -> read K { @table.key_at(id) }
 
 pub fn Memos.at(self, id: QueryId) -> edit Memo<K, V, D> { @table.value_at(id) }
-
-// Returns the diagnostics of a query that's up to date, and of all that it reads. It retraces the
-// steps of a fresh run, in which each query would run where it's first read.
-pub fn Memos.diagnostics(self, root: QueryId) -> List<D> {
-  var found = List<D>(), visited = Set.of([root])
-  var pending: List<(QueryId, Int)> = [(root, 0)]
-  while pending.pop() is some((id, position)) {
-    step = @at(id).steps.get(position) else continue
-    pending.push((id, position + 1))
-    match step {
-      :input(_) => {}
-      :query(dependency) => if visited.add(dependency) { pending.push((dependency, 0)) }
-      :report(diagnostic) => found.push(diagnostic.value)
-    }
-  }
-
-  found
-}
 
 // Drops the memos that were last confirmed in this round or earlier. Confirming a memo confirms all
 // that it reads, so one that's kept never reads one that's dropped.
