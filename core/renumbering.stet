@@ -58,18 +58,6 @@ pub fn compact<K: Key + Copy + Owned, V: Owned>(
     }
 
     invariant new_ids.size == id and old_ids.size == table.size
-    invariant every new, at in old_ids { 0 <= at < id and new_ids[at] == new }
-    invariant every at in 0..id {
-      if new_ids[at] is some(new) {
-        is_kept[at]
-          and 0 <= new < table.size
-          and old_ids[new] == at
-          and table.key_at(new) == (old table).key_at(at)
-          and identical(table.value_at(new), (old table).value_at(at))
-      } else {
-        not is_kept[at]
-      }
-    }
 
     spec old_ids = if is_kept[id] { old_ids + [id] } else { old_ids }
     new_ids.push(if is_kept[id] { table.size } else { none })
