@@ -348,14 +348,7 @@ fn Reader.begin_read(edit self, key: K) -> QueryId {
 fn Reader.request(edit self, key: K, take evaluate: Evaluate<K, V, D>) -> QueryId {
   claim @has_answered(key) and @memos.has(result) and @memos.key(result) == key
 
-  @recover_from_panic()
-  if @evaluate is not some(last) or last.read(function => function != evaluate) {
-    @forget_answers()
-    @evaluate = Frozen.of(evaluate)
-  }
-
-  @inputs.begin_request()
-  @runs.clear()
+  @begin_request(evaluate)
   id = @memos.find_or_add(key)
   @refresh(id) catch Postponed { @resume() }
 
@@ -365,6 +358,29 @@ fn Reader.request(edit self, key: K, take evaluate: Evaluate<K, V, D>) -> QueryI
   }
 
   id
+}
+
+fn Reader.begin_request(edit self, take evaluate: Evaluate<K, V, D>) {
+  // Answers are forgotten after a panic or a change of function, and at no other time.
+  claim if old @stack.is_empty() and old @evaluate is some(last) and last.value == evaluate {
+    identical(@memos, old @memos) and identical(@evaluate, old @evaluate)
+  } else {
+    @memos.size() == 0 and @nesting == 0 and not @is_postponing
+  }
+
+  claim @evaluate is some(kept) and (identical(kept.value, evaluate) or kept.value == evaluate)
+  claim @stack.is_empty() and @runs.is_empty()
+  claim @inputs.round == old @inputs.round + Int(old @inputs.has_changes)
+    and not @inputs.has_changes
+
+  @recover_from_panic()
+  if @evaluate is not some(last) or last.read(function => function != evaluate) {
+    @forget_answers()
+    @evaluate = Frozen.of(evaluate)
+  }
+
+  @inputs.begin_request()
+  @runs.clear()
 }
 
 // Some programs outlive a panic, as a web page does. One in a query leaves memos half written, so
@@ -399,6 +415,8 @@ fn Reader.check_success(self, id: QueryId) {
 }
 
 fn Reader.answer(self, id: QueryId) -> V {
+  require @is_current(id)
+
   match @memos.at(id).outcome {
     some(:value(value)) => value
     some(:failure(failure)) => fail failure
