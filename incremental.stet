@@ -7,7 +7,7 @@
 
 pub module
 
-part cycle, invariants, refresh
+part cycle, refresh, terms
 
 import ./core/inputs { Inputs, Round }
 import ./core/memos { Memo, Memos, Outcome, QueryId, Step }
@@ -48,6 +48,9 @@ pub unique type Reader<K: Key + Copy + Owned, V: Equal + Copy + Owned, D: Copy +
   // Whether those calls are being stopped, because one more was needed.
   is_postponing: Bool = false,
 }
+  // These claims hold between any two calls, and so also after a panic in a query. Their terms are
+  // in terms.stet.
+  //
   // The stack and the memos agree on where each query is, so none is on the stack twice.
   claim every position, frame in @stack {
     @memos.has(frame.id) and @memos.at(frame.id).stack_position == position
@@ -64,7 +67,7 @@ pub unique type Reader<K: Key + Copy + Owned, V: Equal + Copy + Owned, D: Copy +
     memo.confirmed_in < @inputs.round
       or (memo.confirmed_in == @inputs.round and memo.stack_position is none)
   }
-  // A query that's up to date has a result or a failure.
+  // No answer changed in the future, and a query that's up to date has a result or a failure.
   claim every id in 0..@memos.size() {
     @memos.at(id).changed_in <= @inputs.round
       and (@memos.at(id).confirmed_in < @inputs.round or @memos.at(id).outcome is not none)
@@ -154,6 +157,7 @@ pub fn Engine.input(self, key: K) -> V? { @reader.inputs.get(key) }
 // Returns a query's result. If `evaluate` isn't equal to the last request's, as when one of its
 // stored arguments differs, the engine first forgets every answer.
 pub fn Engine.query(edit self, key: K, take evaluate: Evaluate<K, V, D>) -> V fails Cycle<K> {
+  // The answer is the key's own, and no change has reached it or anything that it depends on.
   claim @reader.has_answered(key)
   claim @reader.memos.get(key) is some(memo) and match memo.outcome {
     some(:value(value)) => succeeds and identical(result, value)
@@ -192,10 +196,11 @@ pub fn Engine.memo_count(self) -> Size { @reader.memos.size() }
 // Forgets the queries that no request has needed in the last few rounds. A round is all the
 // requests between two input changes, so the default keeps just what the latest of those needed,
 // even if inputs have changed since. It takes time in proportion to all that the engine holds.
+// After a request that a panic cut short, it forgets every query.
 pub fn Engine.discard_unused(edit self, rounds: Int = 1) {
   require rounds >= 1
 
-  // That includes a call that follows a panic in a query.
+  // This holds even for a call that follows a panic in a query.
   claim never panics
 
   claim every key: K { @input(key) == (old self).input(key) }
@@ -256,44 +261,6 @@ pub fn Engine.discard_unused(edit self, rounds: Int = 1) {
         and reader.is_confirmed(step, memo.confirmed_in)
     }
   }
-}
-
-// The key is up to date, and so is every query that an up-to-date one read. None of them read an
-// input or a query that has changed since its own outcome was worked out.
-spec fn Reader.has_answered(self, key: K) -> Bool {
-  @stack.is_empty()
-    and @memos.get(key) is some(own)
-    and own.confirmed_in == @inputs.round
-    and every id in 0..@memos.size() {
-      memo = @memos.at(id)
-      if memo.confirmed_in == @inputs.round {
-        memo.outcome is not none
-          and every step in memo.steps { @is_unchanged(step, memo.settled_in) }
-      }
-    }
-}
-
-// Whether two memos differ only in the ids by which their engines know the keys that they read.
-spec fn is_same_memo<K: Key + Copy + Owned, V: Equal + Copy + Owned, D: Copy + Owned>(
-  before: Reader<K, V, D>,
-  memo: Memo<K, V, D>,
-  after: Reader<K, V, D>,
-  kept: Memo<K, V, D>,
-) -> Bool {
-  identical(kept, Memo { ..memo, steps: kept.steps })
-    and kept.steps.size == memo.steps.size
-    and every at, step in memo.steps {
-      match step {
-        :input(id) => kept.steps[at] is :input(new)
-          and before.inputs.has(id)
-          and after.inputs.key(new) == before.inputs.key(id)
-        :query(id) => kept.steps[at] is :query(new)
-          and before.memos.has(id)
-          and after.memos.has(new)
-          and after.memos.key(new) == before.memos.key(id)
-        :report(_) => identical(kept.steps[at], step)
-      }
-    }
 }
 
 // Returns an input's value, or none if it isn't set. The running query depends on it either way.

@@ -27,34 +27,6 @@ fn Reader.top(self) -> edit Frame { @stack[@stack.size - 1] }
 
 fn Reader.is_current(self, id: QueryId) -> Bool { @memos.at(id).confirmed_in == @inputs.round }
 
-// Whether a step would go as it did in an earlier round. For a query, that isn't known until it's
-// up to date.
-spec fn Reader.is_unchanged(self, step: Step<D>, since: Round) -> Bool {
-  match step {
-    :report(_) => true
-    :input(id) => @inputs.changed_in(id) <= since
-    :query(id) => @memos.has(id) and @is_current(id) and @memos.at(id).changed_in <= since
-  }
-}
-
-spec fn Reader.has_changed(self, step: Step<D>, since: Round) -> Bool {
-  match step {
-    :report(_) => false
-    :input(id) => @inputs.changed_in(id) > since
-    :query(id) => @memos.has(id) and @is_current(id) and @memos.at(id).changed_in > since
-  }
-}
-
-// The top query has never finished, or was postponed, or read something that has since changed.
-spec fn Reader.has_reason_to_run(self) -> Bool {
-  frame = @stack.last() else return false
-  if frame.is_on_cycle or not @memos.has(frame.id) { return false }
-  memo = @memos.at(frame.id)
-  memo.outcome is none
-    or frame.has_started
-    or (memo.steps.get(frame.checked) is some(step) and @has_changed(step, memo.confirmed_in))
-}
-
 // Starts on the query that a request asks for.
 fn Reader.refresh(edit self, id: QueryId) fails Postponed {
   proved require @memos.has(id) and @stack.is_empty()
@@ -116,19 +88,6 @@ fn Reader.leave(edit self) {
   edit memo = @memos.at(frame.id)
   memo.stack_position = none
   memo.confirmed_in = @inputs.round
-}
-
-// The top query has a new outcome, or else all the steps that led to its old one have passed.
-spec fn Reader.is_top_finished(self) -> Bool {
-  frame = @stack.last() else return false
-  if not @memos.has(frame.id) { return false }
-  memo = @memos.at(frame.id)
-  memo.outcome is not none
-    and if frame.has_started or frame.is_on_cycle {
-      memo.settled_in == @inputs.round
-    } else {
-      frame.checked >= memo.steps.size
-    }
 }
 
 // Fails every query from this position to the top of the stack. None of them can finish without the

@@ -1,0 +1,158 @@
+// The terms that the engine's claims are written in. None of this is compiled.
+
+part of incremental
+
+// The key is up to date, and so is every query that an up-to-date one read. None of them read an
+// input or a query that has changed since its own outcome was worked out.
+spec fn Reader.has_answered(self, key: K) -> Bool {
+  @stack.is_empty()
+    and @memos.get(key) is some(own)
+    and own.confirmed_in == @inputs.round
+    and every id in 0..@memos.size() {
+      memo = @memos.at(id)
+      if memo.confirmed_in == @inputs.round {
+        memo.outcome is not none
+          and every step in memo.steps { @is_unchanged(step, memo.settled_in) }
+      }
+    }
+}
+
+// Whether two memos differ only in the ids by which their engines know the keys that they read.
+spec fn is_same_memo<K: Key + Copy + Owned, V: Equal + Copy + Owned, D: Copy + Owned>(
+  before: Reader<K, V, D>,
+  memo: Memo<K, V, D>,
+  after: Reader<K, V, D>,
+  kept: Memo<K, V, D>,
+) -> Bool {
+  identical(kept, Memo { ..memo, steps: kept.steps })
+    and kept.steps.size == memo.steps.size
+    and every at, step in memo.steps {
+      match step {
+        :input(id) => kept.steps[at] is :input(new)
+          and before.inputs.has(id)
+          and after.inputs.key(new) == before.inputs.key(id)
+        :query(id) => kept.steps[at] is :query(new)
+          and before.memos.has(id)
+          and after.memos.has(new)
+          and after.memos.key(new) == before.memos.key(id)
+        :report(_) => identical(kept.steps[at], step)
+      }
+    }
+}
+
+// Whether a step would go as it did in an earlier round. For a query, that isn't known until it's
+// up to date.
+spec fn Reader.is_unchanged(self, step: Step<D>, since: Round) -> Bool {
+  match step {
+    :report(_) => true
+    :input(id) => @inputs.changed_in(id) <= since
+    :query(id) => @memos.has(id) and @is_current(id) and @memos.at(id).changed_in <= since
+  }
+}
+
+// Whether a step is known to go differently now.
+spec fn Reader.has_changed(self, step: Step<D>, since: Round) -> Bool {
+  match step {
+    :report(_) => false
+    :input(id) => @inputs.changed_in(id) > since
+    :query(id) => @memos.has(id) and @is_current(id) and @memos.at(id).changed_in > since
+  }
+}
+
+// The top query has never finished, or was postponed, or read something that has since changed.
+spec fn Reader.has_reason_to_run(self) -> Bool {
+  frame = @stack.last() else return false
+  if frame.is_on_cycle or not @memos.has(frame.id) { return false }
+  memo = @memos.at(frame.id)
+  memo.outcome is none
+    or frame.has_started
+    or (memo.steps.get(frame.checked) is some(step) and @has_changed(step, memo.confirmed_in))
+}
+
+// The top query has a new outcome, or else all the steps that led to its old one have passed.
+spec fn Reader.is_top_finished(self) -> Bool {
+  frame = @stack.last() else return false
+  if not @memos.has(frame.id) { return false }
+  memo = @memos.at(frame.id)
+  memo.outcome is not none
+    and if frame.has_started or frame.is_on_cycle {
+      memo.settled_in == @inputs.round
+    } else {
+      frame.checked >= memo.steps.size
+    }
+}
+
+// What a step read is still in the engine's tables.
+spec fn Reader.knows(self, step: Step<D>) -> Bool {
+  match step {
+    :input(id) => @inputs.has(id)
+    :query(id) => @memos.has(id)
+    :report(_) => true
+  }
+}
+
+// The last change to what a step read, if any, falls outside these rounds.
+spec fn Reader.held(self, step: Step<D>, after: Round, through: Round) -> Bool {
+  match step {
+    :input(id) => not (after < @inputs.changed_in(id) <= through)
+    :query(id) => @memos.has(id) and not (after < @memos.at(id).changed_in <= through)
+    :report(_) => true
+  }
+}
+
+// If a step read a query, that has been confirmed in this round or a later one.
+spec fn Reader.is_confirmed(self, step: Step<D>, round: Round) -> Bool {
+  if step is :query(id) { @memos.has(id) and @memos.at(id).confirmed_in >= round } else { true }
+}
+
+// The step read a query that's on the stack.
+spec fn Reader.is_under_way(self, step: Step<D>) -> Bool {
+  step is :query(id) and @memos.has(id) and @memos.at(id).stack_position is not none
+}
+
+// The query that a frame has got as far as reading, if it has.
+spec fn Reader.awaited(self, frame: Frame) -> QueryId? {
+  if not @memos.has(frame.id) { return none }
+  steps = @memos.at(frame.id).steps
+  at = if frame.has_started { steps.size - 1 } else { frame.checked }
+  if steps.get(at) is some(:query(id)) { id } else { none }
+}
+
+// The query that a read or a report belongs to, unless its run is over.
+spec fn Reader.recorder(self) -> QueryId? {
+  if not @is_postponing and @stack.last() is some(frame) and not frame.is_on_cycle {
+    frame.id
+  } else {
+    none
+  }
+}
+
+// The step that a memo has gained, if it has gained just one and kept the others.
+spec fn Reader.added_step(self, before: Reader<K, V, D>, id: QueryId) -> Step<D>? {
+  if not @memos.has(id) or not before.memos.has(id) { return none }
+  steps = @memos.at(id).steps
+  earlier = before.memos.at(id).steps
+  if steps.size == earlier.size + 1 and identical(steps[..earlier.size], earlier) {
+    steps.last()
+  } else {
+    none
+  }
+}
+
+// The frames in a range have been marked as on a cycle. No other query has been touched, and no run
+// has lost a step.
+spec fn Reader.has_stopped_only(self, before: Reader<K, V, D>, from: Int, to: Int) -> Bool {
+  @stack.size == before.stack.size
+    and @memos.size() == before.memos.size()
+    and (every at, frame in before.stack {
+      @stack[at] == Frame { ..frame, is_on_cycle: from <= at < to or frame.is_on_cycle }
+        and (not frame.has_started
+          or (@memos.has(frame.id)
+            and identical(@memos.at(frame.id).steps, before.memos.at(frame.id).steps)))
+    })
+    and every id in 0..@memos.size() {
+      @memos.key(id) == before.memos.key(id)
+        and ((before.memos.at(id).stack_position is some(at) and from <= at < to)
+          or identical(@memos.at(id), before.memos.at(id)))
+    }
+}
