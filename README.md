@@ -71,6 +71,8 @@ it with `stet build demo/main.stet -o tmp/checker`.
   diagnostics that were reported before the cycle closed.
 - **A round** is all the requests between two input changes. Nothing is discarded until you call
   `discard_unused`, which never drops an input or what the latest round needed.
+- **If a query panics** and your program carries on, the next request or discard forgets every
+  answer, even the latest round's, and keeps the inputs.
 
 ### Long chains
 
@@ -90,22 +92,59 @@ second, and confirming it after an unrelated change takes 70 ms. With a discard,
 
 ## What's proved
 
-These are proved for the demo's key and value types, and not for every type.
+The proofs cover every history of calls, of any length and size. They're made for the demo's types
+and evaluation function, or for Int where the demo doesn't make a call, and not for every type. They
+have no model of your evaluation function, so they're about what a run read. That a fresh run gives
+the same answers and diagnostics is only tested.
 
-- Setting or removing an input changes that input and no other, and says truly whether it differed.
-- Discarding old answers changes no input. Which answers it drops is only tested.
-- Given the keys on a cycle, each member's report has them all in order, from that member's key.
-  Finding the cycle is only tested.
+- **Inputs.** Setting or removing an input changes that input and no other, and says truly whether
+  it differed. A query that reads an input gets its present value.
+- **Reads are recorded.** Each input that a run reads, and each diagnostic that it reports, is added
+  to its record. So is each query, by the step that `Reader.query` begins with. That a run's result
+  is the one that's stored, and that its readers are given, is only tested.
+- **No stale answer.** A request gives the answer that's stored for its key. Nothing that this
+  depends on, directly or not, has changed since the query that read it last ran, or was last found
+  on a cycle.
+- **One run to a round.** A query that's up to date doesn't run again in that round, unless the
+  engine forgets its answers. A request does that just when the evaluation function differs, or a
+  panic cut the last one short.
+- **Early cutoff.** A run starts only if the query has no answer yet, its last run was stopped, or
+  something that it read has changed. Storing a result counts as a change just when it isn't a value
+  that's equal to the last. That no query runs which the request doesn't need is only tested.
+- **Diagnostics.** A request returns those that are recorded for its query and for all that it
+  depends on, each once, and no others. Each query's own are in order. How those of different
+  queries are interleaved is only tested.
+- **Cycles.** When a cycle closes, each query on it is reading the next, and each fails, even if it
+  catches the failure. Closing it touches no other query. If a run helped to close it, each member's
+  report has just those keys, in order from its own. That a remembered cycle's report is still right
+  is only tested. Two reports are equal just when all their keys are, in order.
+- **Discarding** changes no input, and never panics, even after a query has. It keeps just the
+  queries that were brought up to date in the last `rounds` rounds, or none after a panic, each with
+  its answer, diagnostics and reads. It frees every missing input that none of them read.
 
-## What's tested, or checked as it runs
+Most of these rest on the claims below `Reader` in incremental.stet, whose terms are in terms.stet.
+Nothing proves that a request ends or doesn't panic, or that `max_nesting` bounds the stack.
 
-The main promises are only tested. Thousands of random histories of edits, requests and discards,
-over random programs with and without cycles, are compared with a plain model that runs each request
-from scratch. They check that:
+## What's checked as it runs
+
+The proofs can't follow a call of an evaluation function, so they rely on these checks. Each would
+panic, and only a bug in the engine can fail one.
+
+- A query that reads or reports, or whose run has just ended, is the one on top of the stack.
+- An answer is only given from a query that's up to date, and a request changes no input.
+- With no `max_nesting`, no run starts a second time.
+
+## What's tested
+
+Thousands of random histories of edits, requests and discards, over random programs with and without
+cycles, are compared with a plain model that runs each request from scratch. They check that:
 
 - results, diagnostics and cycles equal the fresh run's, with and without `max_nesting`;
 - a query runs only if the request needs it, and it's new or something that it read has changed;
 - with no `max_nesting`, no query starts twice in a round;
 - requests leave the inputs alone, and a discard keeps as many queries as it should.
 
-Before each run, the engine also checks that the query hasn't already finished in this round.
+Most of the programs have up to ten queries, and Ints for keys and values. Others have up to 200, or
+use variants that hold text, lists and sets. Some histories change the evaluation function or its
+stored argument midway, and some drop a request partway through. That stands in for a panic, which a
+test can't outlive. test/large_sheet.stet takes a million rows through the built engine.
