@@ -227,3 +227,33 @@ test "the evaluation function and its stored arguments may change at any time" {
     }
   }
 }
+
+// A page's var, a server's shared state and an isolated task each need a value to be plain data.
+fn copy_of<T: Copy + Owned>(value: T) -> T { value }
+
+// Takes a history down a side branch now and then, on a copy of the engine, and may stay there.
+fn play_with_branches<K: Numbered + Key + Copy + Owned, V: Numbered + Equal + Copy + Owned>(
+  seed: u64,
+  max_nesting: Int?,
+) {
+  var rng = random.new(seed)
+  var world = World<K, V>.new(edit rng, small, max_nesting)
+  for _ in 0..10 {
+    var branch = copy_of(world)
+    for _ in 0..5 {
+      branch.take_step(edit rng)
+      world.take_step(edit rng)
+    }
+
+    if rng.below(2) == 0 { world = branch }
+  }
+}
+
+test "an engine is plain data, and each copy keeps the rules by itself" {
+  set_time_limit(120s)
+  max_nesting: Int? = each(none, 2)
+  for seed in 0..200 {
+    play_with_branches<Int, Int>(u64(seed), max_nesting)
+    play_with_branches<Name, Value>(u64(seed), max_nesting)
+  }
+}
