@@ -20,6 +20,4 @@
 
 ## Other rules
 - A rerun that fails with a cycle always counts as a change, even if it failed the same way before.
-- If a query panics and the program carries on, as a web page does, the next request or discard
-  forgets every answer and keeps the inputs.
 - Changing an input and then changing it back is still a change, so the queries that read it rerun.

@@ -71,8 +71,6 @@ it with `stet build demo/main.stet -o tmp/checker`.
   diagnostics that were reported before the cycle closed.
 - **A round** is all the requests between two input changes. Nothing is discarded until you call
   `discard_unused`, which never drops an input or what the latest round needed.
-- **If a query panics** and your program carries on, the next request or discard forgets every
-  answer, even the latest round's, and keeps the inputs.
 
 ### Long chains
 
@@ -106,8 +104,7 @@ the same answers and diagnostics is only tested.
   depends on, directly or not, has changed since the query that read it last ran, or was last found
   on a cycle.
 - **One run to a round.** A query that's up to date doesn't run again in that round, unless the
-  engine forgets its answers. A request does that just when the evaluation function differs, or a
-  panic cut the last one short.
+  engine forgets its answers. A request does that just when the evaluation function differs.
 - **Early cutoff.** A run starts only if the query has no answer yet, its last run was stopped, or
   something that it read has changed. Storing a result counts as a change just when it isn't a value
   that's equal to the last. That no query runs which the request doesn't need is only tested.
@@ -118,9 +115,9 @@ the same answers and diagnostics is only tested.
   catches the failure. Closing it touches no other query. If a run helped to close it, each member's
   report has just those keys, in order from its own. That a remembered cycle's report is still right
   is only tested. Two reports are equal just when all their keys are, in order.
-- **Discarding** changes no input, and never panics, even after a query has. It keeps just the
-  queries that were brought up to date in the last `rounds` rounds, or none after a panic, each with
-  its answer, diagnostics and reads. It frees every missing input that none of them read.
+- **Discarding** changes no input, and never panics. It keeps just the queries that were brought up
+  to date in the last `rounds` rounds, each with its answer, diagnostics and reads. It frees every
+  missing input that none of them read.
 
 Most of these rest on the claims below `Reader` in incremental.stet, whose terms are in terms.stet.
 Nothing proves that a request ends or doesn't panic, or that `max_nesting` bounds the stack.
@@ -146,5 +143,4 @@ cycles, are compared with a plain model that runs each request from scratch. The
 
 Most of the programs have up to ten queries, and Ints for keys and values. Others have up to 200, or
 use variants that hold text, lists and sets. Some histories change the evaluation function or its
-stored argument midway, and some drop a request partway through. That stands in for a panic, which a
-test can't outlive. test/large_sheet.stet takes a million rows through the built engine.
+stored argument midway. test/large_sheet.stet takes a million rows through the built engine.

@@ -25,6 +25,8 @@ pub data Postponed {}
 pub type Engine<K: Key + Copy + Owned, V: Equal + Copy + Owned, D: Copy + Owned> {
   reader: Reader<K, V, D>,
 }
+  // No request is ever left half done. Stet undoes or drops a value that a panic was changing.
+  claim @reader.stack.is_empty()
 
 // A running query's view of the engine, which records all that's read through it. It's unique,
 // since a read through a copy wouldn't be recorded.
@@ -48,8 +50,7 @@ pub unique type Reader<K: Key + Copy + Owned, V: Equal + Copy + Owned, D: Copy +
   // Whether those calls are being stopped, because one more was needed.
   is_postponing: Bool = false,
 }
-  // These claims hold between any two calls, and so also after a panic in a query. Their terms are
-  // in terms.stet.
+  // These claims hold between any two calls. Their terms are in terms.stet.
   //
   // The stack and the memos agree on where each query is, so none is on the stack twice.
   claim every position, frame in @stack {
@@ -196,11 +197,9 @@ pub fn Engine.memo_count(self) -> Size { @reader.memos.size() }
 // Forgets the queries that no request has needed in the last few rounds. A round is all the
 // requests between two input changes, so the default keeps just what the latest of those needed,
 // even if inputs have changed since. It takes time in proportion to all that the engine holds.
-// After a request that a panic cut short, it forgets every query.
 pub fn Engine.discard_unused(edit self, rounds: Int = 1) {
   require rounds >= 1
 
-  // This holds even for a call that follows a panic in a query.
   claim never panics
 
   claim every key: K { @input(key) == (old self).input(key) }
@@ -209,7 +208,6 @@ pub fn Engine.discard_unused(edit self, rounds: Int = 1) {
   // diagnostics and the keys that it read.
   claim every key: K {
     if old @reader.memos.get(key) is some(memo)
-        and old @reader.stack.is_empty()
         and old @reader.inputs.round - memo.confirmed_in < rounds {
       @reader.memos.get(key) is some(kept) and is_same_memo(old @reader, memo, @reader, kept)
     } else {
@@ -223,7 +221,6 @@ pub fn Engine.discard_unused(edit self, rounds: Int = 1) {
   }
 
   edit reader = @reader
-  reader.recover_from_panic()
   spec before = reader
   queries = reader.memos.discard_through(reader.inputs.round - rounds)
   inputs = reader.inputs.discard_missing(reader.memos.watched_inputs())
@@ -313,6 +310,8 @@ fn Reader.begin_read(edit self, key: K) -> QueryId {
 }
 
 fn Reader.request(edit self, key: K, take evaluate: Evaluate<K, V, D>) -> QueryId {
+  proved require @stack.is_empty()
+
   claim @has_answered(key) and @memos.has(result) and @memos.key(result) == key
 
   @begin_request(evaluate)
@@ -328,11 +327,13 @@ fn Reader.request(edit self, key: K, take evaluate: Evaluate<K, V, D>) -> QueryI
 }
 
 fn Reader.begin_request(edit self, take evaluate: Evaluate<K, V, D>) {
-  // Answers are forgotten after a panic or a change of function, and at no other time.
-  claim if old @stack.is_empty() and old @evaluate is some(last) and last.value == evaluate {
+  proved require @stack.is_empty()
+
+  // Answers are forgotten after a change of function, and at no other time.
+  claim if old @evaluate is some(last) and last.value == evaluate {
     identical(@memos, old @memos) and identical(@evaluate, old @evaluate)
   } else {
-    @memos.size() == 0 and @nesting == 0 and not @is_postponing
+    @memos.size() == 0
   }
 
   claim @evaluate is some(kept) and (identical(kept.value, evaluate) or kept.value == evaluate)
@@ -340,28 +341,13 @@ fn Reader.begin_request(edit self, take evaluate: Evaluate<K, V, D>) {
   claim @inputs.round == old @inputs.round + Int(old @inputs.has_changes)
     and not @inputs.has_changes
 
-  @recover_from_panic()
+  @runs.clear()
   if @evaluate is not some(last) or last.read(function => function != evaluate) {
-    @forget_answers()
+    @memos = Memos.new()
     @evaluate = Frozen.of(evaluate)
   }
 
   @inputs.begin_request()
-  @runs.clear()
-}
-
-// Some programs outlive a panic, as a web page does. One in a query leaves memos half written, so
-// this comes first in each of the engine's methods that relies on them.
-fn Reader.recover_from_panic(edit self) {
-  if not @stack.is_empty() { @forget_answers() }
-}
-
-fn Reader.forget_answers(edit self) {
-  @memos = Memos.new()
-  @stack.clear()
-  @runs.clear()
-  @nesting = 0
-  @is_postponing = false
 }
 
 // A run that catches its own cycle, or its postponement, is over as far as the engine is concerned.

@@ -5,18 +5,18 @@ import ./model { Action, Diagnostic, FreshRun, Line, Program, Read, Result }
 import ./numbered { Name, Numbered, Value }
 
 // How large a world's programs may be, and how far on a query's usual reads go.
-pub data Scale { max_queries: Int, input_count: Int, reach: Int }
+data Scale { max_queries: Int, input_count: Int, reach: Int }
 
-pub const small = Scale { max_queries: 10, input_count: 4, reach: 3 }
+const small = Scale { max_queries: 10, input_count: 4, reach: 3 }
 const large = Scale { max_queries: 200, input_count: 20, reach: 8 }
 
 // What a query did when a request last reached it.
 data Seen { result: Result, reads: List<Read>, round: Int, is_stale: Bool = false }
 
-pub type World<K: Numbered + Key + Copy + Owned, V: Numbered + Equal + Copy + Owned> {
+type World<K: Numbered + Key + Copy + Owned, V: Numbered + Equal + Copy + Owned> {
   scale: Scale,
-  pub program: Program,
-  pub engine: Engine<K, V, Diagnostic>,
+  program: Program,
+  engine: Engine<K, V, Diagnostic>,
   max_nesting: Int?,
   is_backward: Bool = false,
 
@@ -58,7 +58,7 @@ fn World.mark_readers(edit self, changed: Read) {
   }
 }
 
-pub fn World.change(edit self, key: Int, value: Int?) {
+fn World.change(edit self, key: Int, value: Int?) {
   is_change = @inputs.get(key) != value
   if value is some(number) {
     expect @engine.set_input(K.for_number(key), V.for_number(number)) == is_change
@@ -89,7 +89,7 @@ fn World.change_code(edit self, edit rng: random.Rng) {
   }
 }
 
-pub fn World.forget_answers(edit self) {
+fn World.forget_answers(edit self) {
   @seen.clear()
   @reached.clear()
 }
@@ -101,7 +101,7 @@ fn World.expect_request(edit self, key: Int) -> FreshRun {
   model.run_fresh(if @is_backward { model.backward(@program) } else { @program }, @inputs, key)
 }
 
-pub fn World.ask(edit self, key: Int) {
+fn World.ask(edit self, key: Int) {
   fresh = @expect_request(key)
   result: Result = (:value(
     @engine.query(K.for_number(key), @function()).number()
@@ -156,7 +156,7 @@ fn World.discard(edit self, rounds: Int) {
   expect @engine.last_runs() == runs
 }
 
-pub fn World.new(edit rng: random.Rng, scale: Scale, max_nesting: Int?) -> World<K, V> {
+fn World.new(edit rng: random.Rng, scale: Scale, max_nesting: Int?) -> World<K, V> {
   World {
     scale,
     program: random_program(edit rng, scale),
@@ -165,7 +165,7 @@ pub fn World.new(edit rng: random.Rng, scale: Scale, max_nesting: Int?) -> World
   }
 }
 
-pub fn World.take_step(edit self, edit rng: random.Rng) {
+fn World.take_step(edit self, edit rng: random.Rng) {
   match rng.below(11) {
     0 => @change(rng.below(@scale.input_count), none)
     1..=3 => @change(rng.below(@scale.input_count), rng.below(model.value_count))
