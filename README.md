@@ -71,6 +71,11 @@ it with `stet build demo/main.stet -o tmp/checker`.
   diagnostics that were reported before the cycle closed.
 - **A round** is all the requests between two input changes. Nothing is discarded until you call
   `discard_unused`, which never drops an input or what the latest round needed.
+- **An engine is plain data,** so a page can keep it in a var, and a copy is independent of it.
+- **A panic in a query** is like any other. A page undoes the event that it's in, and a host in
+  another language loses the handle that held the engine. Elsewhere, to outlive one, make the
+  request on a copy in `tasks.isolated`, as tests/panics.tests does. That copies all that the engine
+  holds, so for an error that you expect, return a value.
 
 ### Long chains
 
@@ -119,7 +124,7 @@ the same answers and diagnostics is only tested.
   to date in the last `rounds` rounds, each with its answer, diagnostics and reads. It frees every
   missing input that none of them read.
 
-Most of these rest on the claims below `Reader` in incremental.stet, whose terms are in terms.stet.
+Most of these rest on the claims below `State` in incremental.stet, whose terms are in terms.stet.
 Nothing proves that a request ends or doesn't panic, or that `max_nesting` bounds the stack.
 
 ## What's checked as it runs
@@ -143,4 +148,5 @@ cycles, are compared with a plain model that runs each request from scratch. The
 
 Most of the programs have up to ten queries, and Ints for keys and values. Others have up to 200, or
 use variants that hold text, lists and sets. Some histories change the evaluation function or its
-stored argument midway. test/large_sheet.stet takes a million rows through the built engine.
+stored argument midway, and some branch onto a copy of the engine. test/large_sheet.stet takes a
+million rows through the built engine.

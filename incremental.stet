@@ -21,16 +21,30 @@ pub type Evaluate<K: Key + Copy + Owned, V: Equal + Copy + Owned, D: Copy + Owne
 // pass. If a query catches it, whatever that run goes on to do is ignored.
 pub data Postponed {}
 
-// Holds the inputs and the remembered answers.
+// Holds the inputs and the remembered answers. It's plain data, so a page can keep it in a var.
 pub type Engine<K: Key + Copy + Owned, V: Equal + Copy + Owned, D: Copy + Owned> {
-  reader: Reader<K, V, D>,
+  state: State<K, V, D> = State {},
+  max_nesting: Int?,
 }
   // No request is ever left half done. Stet undoes or drops a value that a panic was changing.
-  claim @reader.stack.is_empty()
+  claim @state.stack.is_empty()
 
 // A running query's view of the engine, which records all that's read through it. It's unique,
-// since a read through a copy wouldn't be recorded.
+// since a read through a copy wouldn't be recorded. So that an Engine needn't be unique too, a
+// reader lasts for just one request, and has the engine's state for that long.
 pub unique type Reader<K: Key + Copy + Owned, V: Equal + Copy + Owned, D: Copy + Owned> {
+  state: State<K, V, D>,
+
+  // How many calls of `evaluate` are in progress, and how many may be.
+  nesting: Int = 0,
+  max_nesting: Int?,
+
+  // Whether those calls are being stopped, because one more was needed.
+  is_postponing: Bool = false,
+}
+
+// All that the engine knows. None of its methods runs a query.
+type State<K: Key + Copy + Owned, V: Equal + Copy + Owned, D: Copy + Owned> {
   inputs: Inputs<K, V> = Inputs.new(),
   memos: Memos<K, V, D> = Memos.new(),
 
@@ -42,13 +56,6 @@ pub unique type Reader<K: Key + Copy + Owned, V: Equal + Copy + Owned, D: Copy +
 
   // The runs that the latest request started.
   runs: List<QueryId> = [],
-
-  // How many calls of `evaluate` are in progress, and how many may be.
-  nesting: Int = 0,
-  max_nesting: Int?,
-
-  // Whether those calls are being stopped, because one more was needed.
-  is_postponing: Bool = false,
 }
   // These claims hold between any two calls. Their terms are in terms.stet.
   //
@@ -132,7 +139,7 @@ pub unique type Reader<K: Key + Copy + Owned, V: Equal + Copy + Owned, D: Copy +
 pub fn Engine.new(max_nesting: Int? = none) -> Engine<K, V, D> {
   require max_nesting is not some(limit) or limit >= 1
 
-  Engine { reader: Reader { max_nesting } }
+  Engine { max_nesting }
 }
 
 // Sets an input, and returns whether that changed it. Nothing is rerun until the next request.
@@ -141,7 +148,7 @@ pub fn Engine.set_input(edit self, key: K, take value: V) -> ignorable Bool {
   claim every other: K { other == key or @input(other) == (old self).input(other) }
   claim result == ((old self).input(key) != some(old value))
 
-  @reader.inputs.put(key, value)
+  @state.inputs.put(key, value)
 }
 
 // Removes an input, and returns whether it was there.
@@ -150,49 +157,49 @@ pub fn Engine.remove_input(edit self, key: K) -> ignorable Bool {
   claim every other: K { other == key or @input(other) == (old self).input(other) }
   claim result == ((old self).input(key) is not none)
 
-  @reader.inputs.put(key, none)
+  @state.inputs.put(key, none)
 }
 
-pub fn Engine.input(self, key: K) -> V? { @reader.inputs.get(key) }
+pub fn Engine.input(self, key: K) -> V? { @state.inputs.get(key) }
 
 // Returns a query's result. If `evaluate` isn't equal to the last request's, as when one of its
 // stored arguments differs, the engine first forgets every answer.
 pub fn Engine.query(edit self, key: K, take evaluate: Evaluate<K, V, D>) -> V fails Cycle<K> {
   // The answer is the key's own, and no change has reached it or anything that it depends on.
-  claim @reader.has_answered(key)
-  claim @reader.memos.get(key) is some(memo) and match memo.outcome {
+  claim @state.has_answered(key)
+  claim @state.memos.get(key) is some(memo) and match memo.outcome {
     some(:value(value)) => succeeds and identical(result, value)
     some(:failure(cycle)) => if fails Cycle(found) { identical(found, cycle) } else { false }
     none => false
   }
 
-  id = @reader.request(key, evaluate)
-  @reader.answer(id)
+  id = @request(key, evaluate)
+  @state.answer(id)
 }
 
 // Returns the diagnostics of a query and of all the queries that it reads, in the order that a
 // fresh run would report them. It's a request, and fails when `query` would.
 pub fn Engine.diagnostics(edit self, key: K, take evaluate: Evaluate<K, V, D>) -> List<D>
     fails Cycle<K> {
-  claim @reader.has_answered(key)
-  claim @reader.memos.get(key) is some(memo) and succeeds == (memo.outcome is some(:value(_)))
+  claim @state.has_answered(key)
+  claim @state.memos.get(key) is some(memo) and succeeds == (memo.outcome is some(:value(_)))
 
   claim if succeeds {
-    any id in 0..@reader.memos.size() {
-      @reader.memos.key(id) == key and @reader.memos.are_diagnostics(id, result)
+    any id in 0..@state.memos.size() {
+      @state.memos.key(id) == key and @state.memos.are_diagnostics(id, result)
     }
   }
 
-  id = @reader.request(key, evaluate)
-  @reader.check_success(id)
-  @reader.memos.diagnostics(id)
+  id = @request(key, evaluate)
+  @state.check_success(id)
+  @state.memos.diagnostics(id)
 }
 
 // Returns the keys that the latest request had to run, in the order that they started.
-pub fn Engine.last_runs(self) -> List<K> { @reader.runs.map(id => @reader.memos.key(id)) }
+pub fn Engine.last_runs(self) -> List<K> { @state.runs.map(id => @state.memos.key(id)) }
 
 // Returns how many queries the engine remembers.
-pub fn Engine.memo_count(self) -> Size { @reader.memos.size() }
+pub fn Engine.memo_count(self) -> Size { @state.memos.size() }
 
 // Forgets the queries that no request has needed in the last few rounds. A round is all the
 // requests between two input changes, so the default keeps just what the latest of those needed,
@@ -207,70 +214,93 @@ pub fn Engine.discard_unused(edit self, rounds: Int = 1) {
   // It keeps just the queries that were needed in those rounds, each with its answer, its
   // diagnostics and the keys that it read.
   claim every key: K {
-    if old @reader.memos.get(key) is some(memo)
-        and old @reader.inputs.round - memo.confirmed_in < rounds {
-      @reader.memos.get(key) is some(kept) and is_same_memo(old @reader, memo, @reader, kept)
+    if old @state.memos.get(key) is some(memo)
+        and old @state.inputs.round - memo.confirmed_in < rounds {
+      @state.memos.get(key) is some(kept) and is_same_memo(old @state, memo, @state, kept)
     } else {
-      @reader.memos.get(key) is none
+      @state.memos.get(key) is none
     }
   }
 
   // An input that has no value takes up room only if one of those queries has read it.
-  claim every id in 0..@reader.inputs.size() {
-    @reader.inputs.is_set(id) or @reader.memos.is_watching(id)
+  claim every id in 0..@state.inputs.size() {
+    @state.inputs.is_set(id) or @state.memos.is_watching(id)
   }
 
-  edit reader = @reader
-  spec before = reader
-  queries = reader.memos.discard_through(reader.inputs.round - rounds)
-  inputs = reader.inputs.discard_missing(reader.memos.watched_inputs())
-  reader.memos.renumber_steps(inputs, queries)
-  reader.runs = reader.runs.map(id => queries.new_id(id))
+  edit state = @state
+  spec before = state
+  queries = state.memos.discard_through(state.inputs.round - rounds)
+  inputs = state.inputs.discard_missing(state.memos.watched_inputs())
+  state.memos.renumber_steps(inputs, queries)
+  state.runs = state.runs.map(id => queries.new_id(id))
 
-  // What's kept has only moved. These steps make the proofs of Reader's claims much quicker.
+  // What's kept has only moved. These steps make the proofs of State's claims much quicker.
   prove every id in 0..before.inputs.size() {
     if inputs.get(id) is some(new) {
-      reader.inputs.has(new) and reader.inputs.changed_in(new) == before.inputs.changed_in(id)
+      state.inputs.has(new) and state.inputs.changed_in(new) == before.inputs.changed_in(id)
     }
   }
 
   prove every id in 0..before.memos.size() {
     if queries.get(id) is some(new) {
-      reader.memos.has(new)
-        and memos.is_renumbered(before.memos.at(id), reader.memos.at(new), inputs, queries)
+      state.memos.has(new)
+        and memos.is_renumbered(before.memos.at(id), state.memos.at(new), inputs, queries)
     }
   }
 
-  prove every id in 0..reader.memos.size() {
+  prove every id in 0..state.memos.size() {
     before.memos.has(queries.old_id(id))
       and queries.get(queries.old_id(id)) == id
       and before.memos.at(queries.old_id(id)).stack_position is none
   }
 
-  prove every id in 0..reader.memos.size() {
-    memo = reader.memos.at(id)
+  prove every id in 0..state.memos.size() {
+    memo = state.memos.at(id)
     every at, step in memo.steps {
       earlier = before.memos.at(queries.old_id(id)).steps[at]
       memos.is_same_step(earlier, step, inputs, queries)
         and before.held(earlier, memo.settled_in, memo.confirmed_in)
         and before.is_confirmed(earlier, memo.confirmed_in)
-        and reader.held(step, memo.settled_in, memo.confirmed_in)
-        and reader.is_confirmed(step, memo.confirmed_in)
+        and state.held(step, memo.settled_in, memo.confirmed_in)
+        and state.is_confirmed(step, memo.confirmed_in)
     }
   }
 }
 
-// Returns an input's value, or none if it isn't set. The running query depends on it either way.
-pub fn Reader.input(edit self, key: K) -> V? {
-  claim identical(result, (old self).inputs.get(key))
-  claim every other: K { identical(@inputs.get(other), (old self).inputs.get(other)) }
-  claim if (old self).recorder() is some(running) {
-    @added_step(old self, running) is some(:input(id)) and @inputs.key(id) == key
+// Brings a key up to date.
+fn Engine.request(edit self, key: K, take evaluate: Evaluate<K, V, D>) -> QueryId {
+  claim @state.has_answered(key) and @state.memos.has(result) and @state.memos.key(result) == key
+
+  @state.begin_request(evaluate)
+  id = @state.memos.find_or_add(key)
+  if not @state.is_current(id) {
+    var reader = Reader { state: replace(edit @state, State {}), max_nesting: @max_nesting }
+    reader.refresh(id) catch Postponed { reader.resume() }
+    swap(edit @state, edit reader.state)
   }
 
-  id = @inputs.watch(key)
+  // A proof can't follow an evaluation function, so it doesn't know that these were left alone.
+  if not @state.is_current(id) or @state.memos.key(id) != key or @state.inputs.has_changes {
+    panic("a request brings its key up to date, and changes no input")
+  }
+
+  id
+}
+
+// Returns an input's value, or none if it isn't set. The running query depends on it either way.
+pub fn Reader.input(edit self, key: K) -> V? {
+  claim identical(result, (old @state).inputs.get(key))
+  claim every other: K {
+    identical(@state.inputs.get(other), (old @state).inputs.get(other))
+  }
+
+  claim if (old self).recorder() is some(running) {
+    @state.added_step(old @state, running) is some(:input(id)) and @state.inputs.key(id) == key
+  }
+
+  id = @state.inputs.watch(key)
   @record(:input(id))
-  @inputs.value(id)
+  @state.inputs.value(id)
 }
 
 // Returns another query's result, which the running query then depends on.
@@ -279,54 +309,52 @@ pub fn Reader.input(edit self, key: K) -> V? {
 // calls of this method. A query that only reads from a cycle may catch it and carry on.
 pub fn Reader.query(edit self, key: K) -> V fails Cycle<K> | Postponed {
   if @is_postponing { fail Postponed {} }
-  @fail_if_on_cycle()
-  base = @stack.size
-  id = @begin_read(key)
+  @state.fail_if_on_cycle()
+  base = @state.stack.size
+  id = @state.begin_read(key)
   @work_down_to(base)
-  @fail_if_on_cycle()
-  @answer(id)
+  @state.fail_if_on_cycle()
+  @state.answer(id)
 }
 
 // Attaches a diagnostic to the running query. It doesn't affect the query's result.
 pub fn Reader.report(edit self, take diagnostic: D) {
   claim if (old self).recorder() is some(running) {
-    @added_step(old self, running) is some(:report(kept)) and identical(kept.value, diagnostic)
+    @state.added_step(old @state, running) is some(:report(kept))
+      and identical(kept.value, diagnostic)
   }
 
   @record(:report(Box.of(diagnostic)))
 }
 
-// Records that the running query reads another, and puts that on the stack unless it's up to date.
-fn Reader.begin_read(edit self, key: K) -> QueryId {
+// A run that catches its own cycle, or its postponement, is over as far as the engine is concerned.
+fn Reader.record(edit self, take step: Step<D>) {
+  proved require @state.knows(step) and @state.is_confirmed(step, @state.inputs.round)
+
+  if not @is_postponing and not @state.top().is_on_cycle { @state.add_step(step) }
+}
+
+fn State.add_step(edit self, take step: Step<D>) {
   require @top().has_started
-  proved require not @is_postponing and not @top().is_on_cycle
+  proved require not @top().is_on_cycle and @knows(step) and @is_confirmed(step, @inputs.round)
+
+  @memos.at(@top().id).steps.push(step)
+}
+
+// Records that the running query reads another, and puts that on the stack unless it's up to date.
+fn State.begin_read(edit self, key: K) -> QueryId {
+  require @top().has_started
+  proved require not @top().is_on_cycle
 
   claim @memos.has(result) and @memos.key(result) == key
   claim @added_step(old self, old @top().id) is some(:query(id)) and id == result
 
   id = @memos.find_or_add(key)
-  if @is_current(id) { @record(:query(id)) } else { @enter(id) }
+  if @is_current(id) { @add_step(:query(id)) } else { @enter(id) }
   id
 }
 
-fn Reader.request(edit self, key: K, take evaluate: Evaluate<K, V, D>) -> QueryId {
-  proved require @stack.is_empty()
-
-  claim @has_answered(key) and @memos.has(result) and @memos.key(result) == key
-
-  @begin_request(evaluate)
-  id = @memos.find_or_add(key)
-  @refresh(id) catch Postponed { @resume() }
-
-  // A proof can't follow an evaluation function, so it doesn't know that these were left alone.
-  if not @is_current(id) or @memos.key(id) != key or @inputs.has_changes {
-    panic("a request brings its key up to date, and changes no input")
-  }
-
-  id
-}
-
-fn Reader.begin_request(edit self, take evaluate: Evaluate<K, V, D>) {
+fn State.begin_request(edit self, take evaluate: Evaluate<K, V, D>) {
   proved require @stack.is_empty()
 
   // Answers are forgotten after a change of function, and at no other time.
@@ -350,24 +378,15 @@ fn Reader.begin_request(edit self, take evaluate: Evaluate<K, V, D>) {
   @inputs.begin_request()
 }
 
-// A run that catches its own cycle, or its postponement, is over as far as the engine is concerned.
-fn Reader.record(edit self, take step: Step<D>) {
-  require @is_postponing or @top().has_started
-  proved require @knows(step) and @is_confirmed(step, @inputs.round)
-
-  if @is_postponing or @top().is_on_cycle { return }
-  @memos.at(@top().id).steps.push(step)
-}
-
-fn Reader.fail_if_on_cycle(self) {
+fn State.fail_if_on_cycle(self) {
   if @top().is_on_cycle { @check_success(@top().id) }
 }
 
-fn Reader.check_success(self, id: QueryId) {
+fn State.check_success(self, id: QueryId) {
   if @memos.at(id).outcome is some(:failure(failure)) { fail failure }
 }
 
-fn Reader.answer(self, id: QueryId) -> V {
+fn State.answer(self, id: QueryId) -> V {
   require @is_current(id)
 
   match @memos.at(id).outcome {

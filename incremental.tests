@@ -28,7 +28,7 @@ test "a discard frees the inputs that were removed, and the missing ones that no
     engine.discard_unused()
 
     // These are the input -1, which is set, and the one that the latest query found missing.
-    expect engine.reader.inputs.size() == 2
+    expect engine.state.inputs.size() == 2
   }
 
   engine.set_input(99, 5)

@@ -23,23 +23,22 @@ type Frame {
 // What checking a memo has found.
 type Finding = settled | must_run | waits_for(QueryId)
 
-fn Reader.top(self) -> edit Frame { @stack[@stack.size - 1] }
+fn State.top(self) -> edit Frame { @stack[@stack.size - 1] }
 
-fn Reader.is_current(self, id: QueryId) -> Bool { @memos.at(id).confirmed_in == @inputs.round }
+fn State.is_current(self, id: QueryId) -> Bool { @memos.at(id).confirmed_in == @inputs.round }
 
 // Starts on the query that a request asks for.
 fn Reader.refresh(edit self, id: QueryId) fails Postponed {
-  proved require @memos.has(id) and @stack.is_empty()
+  proved require @state.memos.has(id) and not @state.is_current(id) and @state.stack.is_empty()
 
-  if @is_current(id) { return }
-  @enter(id)
+  @state.enter(id)
   @work_down_to(0)
 }
 
 // Finishes a request whose runs were postponed. Their frames have stayed on the stack, so a cycle
 // through them is still found.
 fn Reader.resume(edit self) {
-  claim if old @is_postponing { @stack.is_empty() }
+  claim if old @is_postponing { @state.stack.is_empty() }
 
   while @is_postponing {
     @is_postponing = false
@@ -48,23 +47,23 @@ fn Reader.resume(edit self) {
 }
 
 // Checking uses the engine's own stack, so only runs nest on the machine's.
-fn Reader.work_down_to(edit self, base: Int) fails Postponed {
-  claim if succeeds { @stack.size <= base } else { @is_postponing }
+fn Reader.work_down_to(edit self, base: Size) fails Postponed {
+  claim if succeeds { @state.stack.size <= base } else { @is_postponing }
 
-  while @stack.size > base {
-    match @check_top() {
-      :settled => @leave()
-      :waits_for(dependency) => @enter(dependency)
+  while @state.stack.size > base {
+    match @state.check_top() {
+      :settled => @state.leave()
+      :waits_for(dependency) => @state.enter(dependency)
       :must_run => {
         @run_top()
-        @leave()
+        @state.leave()
       }
     }
   }
 }
 
 // Puts a query on the stack. If it's already there, it has come to wait for itself.
-fn Reader.enter(edit self, id: QueryId) {
+fn State.enter(edit self, id: QueryId) {
   proved require @memos.has(id) and not @is_current(id)
   proved require if @stack.last() is some(frame) {
     not frame.is_on_cycle and (frame.has_started or @awaited(frame) == id)
@@ -81,7 +80,7 @@ fn Reader.enter(edit self, id: QueryId) {
 }
 
 // Marks the top query as up to date.
-fn Reader.leave(edit self) {
+fn State.leave(edit self) {
   proved require @is_top_finished()
 
   frame = @stack.pop() else panic("only a query that was entered is left")
@@ -92,8 +91,8 @@ fn Reader.leave(edit self) {
 
 // Fails every query from this position to the top of the stack. None of them can finish without the
 // next, so the same ones fail whichever was asked for first.
-fn Reader.close_cycle(edit self, position: Int) {
-  // The top query reads this one. By Reader's claims, each of the others reads the next.
+fn State.close_cycle(edit self, position: Int) {
+  // The top query reads this one. By State's claims, each of the others reads the next.
   proved require 0 <= position < @stack.size and @awaited(@top()) == @stack[position].id
 
   spec ring = (old @stack)[position..].map(frame => (old @memos).key(frame.id))
@@ -137,10 +136,10 @@ fn Reader.close_cycle(edit self, position: Int) {
   }
 }
 
-fn Reader.has_failed(self, id: QueryId) -> Bool { @memos.at(id).outcome is some(:failure(_)) }
+fn State.has_failed(self, id: QueryId) -> Bool { @memos.at(id).outcome is some(:failure(_)) }
 
 // Ends the work on a query whose memo has the report of a cycle that it's on.
-fn Reader.stop_on_cycle(edit self, position: Int) {
+fn State.stop_on_cycle(edit self, position: Int) {
   proved require 0 <= position < @stack.size
   proved require @has_failed(@stack[position].id)
   proved require @awaited(@stack[position]) is some(next) and @is_under_way(:query(next))
@@ -155,11 +154,11 @@ fn Reader.stop_on_cycle(edit self, position: Int) {
 }
 
 // Checks the top query's steps, from where it last stopped.
-fn Reader.check_top(edit self) -> Finding {
+fn State.check_top(edit self) -> Finding {
   spec before = old @top()
   spec last_run = old @memos.at(@top().id)
 
-  claim identical(self, Reader { ..old self, stack: @stack })
+  claim identical(self, State { ..old self, stack: @stack })
   claim @stack
     == (old @stack).with_item_at(@stack.size - 1, Frame { ..before, checked: @top().checked })
 
@@ -204,38 +203,42 @@ fn Reader.check_top(edit self) -> Finding {
 
 fn Reader.run_top(edit self) fails Postponed {
   // No query runs again in a round once it has an outcome for that round.
-  require not @is_current(@top().id)
-  proved require not @is_current(@top().id)
-  proved require @has_reason_to_run()
+  require not @state.is_current(@state.top().id)
+  proved require not @state.is_current(@state.top().id)
+  proved require @state.has_reason_to_run()
 
   // Only a limit on nesting can make a run start again.
-  require @max_nesting is not none or not @top().has_started
+  require @max_nesting is not none or not @state.top().has_started
 
-  claim if succeeds { @is_top_finished() }
+  claim if succeeds { @state.is_top_finished() }
 
   if @nesting == @max_nesting {
     @is_postponing = true
     fail Postponed {}
   }
 
-  id = @top().id
-  @top().has_started = true
-  @memos.at(id).steps.clear()
-  @runs.push(id)
+  id = @state.top().id
+  @state.top().has_started = true
+  @state.memos.at(id).steps.clear()
+  @state.runs.push(id)
 
   @nesting += 1
-  outcome = @call_evaluate(copy @memos.key(id))
+  outcome = @call_evaluate(copy @state.memos.key(id))
   @nesting -= 1
 
   if @is_postponing { fail Postponed {} }
-  if @top().id != id or not @top().has_started { panic("a run that ends is on top of the stack") }
-  if @top().is_on_cycle { return }
-  @memos.at(id).settle(outcome else panic("only the engine may postpone a run"), @inputs.round)
+  if @state.top().id != id or not @state.top().has_started {
+    panic("a run that ends is on top of the stack")
+  }
+
+  if @state.top().is_on_cycle { return }
+  @state.memos.at(id)
+    .settle(outcome else panic("only the engine may postpone a run"), @state.inputs.round)
 }
 
 // Returns none if the run was postponed.
 fn Reader.call_evaluate(edit self, key: K) -> Outcome<K, V>? {
-  evaluate = @evaluate else panic("a request stores its function first")
+  evaluate = @state.evaluate else panic("a request stores its function first")
   value = evaluate.read(function => function(edit self, key)) catch failure {
     return match failure {
       Cycle(cycle) => :failure(cycle)

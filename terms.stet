@@ -4,7 +4,7 @@ part of incremental
 
 // The key is up to date, and so is every query that an up-to-date one read. None of them read an
 // input or a query that has changed since its own outcome was worked out.
-spec fn Reader.has_answered(self, key: K) -> Bool {
+spec fn State.has_answered(self, key: K) -> Bool {
   @stack.is_empty()
     and @memos.get(key) is some(own)
     and own.confirmed_in == @inputs.round
@@ -19,9 +19,9 @@ spec fn Reader.has_answered(self, key: K) -> Bool {
 
 // Whether two memos differ only in the ids by which their engines know the keys that they read.
 spec fn is_same_memo<K: Key + Copy + Owned, V: Equal + Copy + Owned, D: Copy + Owned>(
-  before: Reader<K, V, D>,
+  before: State<K, V, D>,
   memo: Memo<K, V, D>,
-  after: Reader<K, V, D>,
+  after: State<K, V, D>,
   kept: Memo<K, V, D>,
 ) -> Bool {
   identical(kept, Memo { ..memo, steps: kept.steps })
@@ -42,7 +42,7 @@ spec fn is_same_memo<K: Key + Copy + Owned, V: Equal + Copy + Owned, D: Copy + O
 
 // Whether a step would go as it did in an earlier round. For a query, that isn't known until it's
 // up to date.
-spec fn Reader.is_unchanged(self, step: Step<D>, since: Round) -> Bool {
+spec fn State.is_unchanged(self, step: Step<D>, since: Round) -> Bool {
   match step {
     :report(_) => true
     :input(id) => @inputs.changed_in(id) <= since
@@ -51,7 +51,7 @@ spec fn Reader.is_unchanged(self, step: Step<D>, since: Round) -> Bool {
 }
 
 // Whether a step is known to go differently now.
-spec fn Reader.has_changed(self, step: Step<D>, since: Round) -> Bool {
+spec fn State.has_changed(self, step: Step<D>, since: Round) -> Bool {
   match step {
     :report(_) => false
     :input(id) => @inputs.changed_in(id) > since
@@ -60,7 +60,7 @@ spec fn Reader.has_changed(self, step: Step<D>, since: Round) -> Bool {
 }
 
 // The top query has never finished, or was postponed, or read something that has since changed.
-spec fn Reader.has_reason_to_run(self) -> Bool {
+spec fn State.has_reason_to_run(self) -> Bool {
   frame = @stack.last() else return false
   if frame.is_on_cycle or not @memos.has(frame.id) { return false }
   memo = @memos.at(frame.id)
@@ -70,7 +70,7 @@ spec fn Reader.has_reason_to_run(self) -> Bool {
 }
 
 // The top query has a new outcome, or else all the steps that led to its old one have passed.
-spec fn Reader.is_top_finished(self) -> Bool {
+spec fn State.is_top_finished(self) -> Bool {
   frame = @stack.last() else return false
   if not @memos.has(frame.id) { return false }
   memo = @memos.at(frame.id)
@@ -83,7 +83,7 @@ spec fn Reader.is_top_finished(self) -> Bool {
 }
 
 // What a step read is still in the engine's tables.
-spec fn Reader.knows(self, step: Step<D>) -> Bool {
+spec fn State.knows(self, step: Step<D>) -> Bool {
   match step {
     :input(id) => @inputs.has(id)
     :query(id) => @memos.has(id)
@@ -92,7 +92,7 @@ spec fn Reader.knows(self, step: Step<D>) -> Bool {
 }
 
 // The last change to what a step read, if any, falls outside these rounds.
-spec fn Reader.held(self, step: Step<D>, after: Round, through: Round) -> Bool {
+spec fn State.held(self, step: Step<D>, after: Round, through: Round) -> Bool {
   match step {
     :input(id) => not (after < @inputs.changed_in(id) <= through)
     :query(id) => @memos.has(id) and not (after < @memos.at(id).changed_in <= through)
@@ -101,17 +101,17 @@ spec fn Reader.held(self, step: Step<D>, after: Round, through: Round) -> Bool {
 }
 
 // If a step read a query, that has been confirmed in this round or a later one.
-spec fn Reader.is_confirmed(self, step: Step<D>, round: Round) -> Bool {
+spec fn State.is_confirmed(self, step: Step<D>, round: Round) -> Bool {
   if step is :query(id) { @memos.has(id) and @memos.at(id).confirmed_in >= round } else { true }
 }
 
 // The step read a query that's on the stack.
-spec fn Reader.is_under_way(self, step: Step<D>) -> Bool {
+spec fn State.is_under_way(self, step: Step<D>) -> Bool {
   step is :query(id) and @memos.has(id) and @memos.at(id).stack_position is not none
 }
 
 // The query that a frame has got as far as reading, if it has.
-spec fn Reader.awaited(self, frame: Frame) -> QueryId? {
+spec fn State.awaited(self, frame: Frame) -> QueryId? {
   if not @memos.has(frame.id) { return none }
   steps = @memos.at(frame.id).steps
   at = if frame.has_started { steps.size - 1 } else { frame.checked }
@@ -120,7 +120,7 @@ spec fn Reader.awaited(self, frame: Frame) -> QueryId? {
 
 // The query that a read or a report belongs to, unless its run is over.
 spec fn Reader.recorder(self) -> QueryId? {
-  if not @is_postponing and @stack.last() is some(frame) and not frame.is_on_cycle {
+  if not @is_postponing and @state.stack.last() is some(frame) and not frame.is_on_cycle {
     frame.id
   } else {
     none
@@ -128,7 +128,7 @@ spec fn Reader.recorder(self) -> QueryId? {
 }
 
 // The step that a memo has gained, if it has gained just one and kept the others.
-spec fn Reader.added_step(self, before: Reader<K, V, D>, id: QueryId) -> Step<D>? {
+spec fn State.added_step(self, before: State<K, V, D>, id: QueryId) -> Step<D>? {
   if not @memos.has(id) or not before.memos.has(id) { return none }
   steps = @memos.at(id).steps
   earlier = before.memos.at(id).steps
@@ -141,7 +141,7 @@ spec fn Reader.added_step(self, before: Reader<K, V, D>, id: QueryId) -> Step<D>
 
 // The frames in a range have been marked as on a cycle. No other query has been touched, and no run
 // has lost a step.
-spec fn Reader.has_stopped_only(self, before: Reader<K, V, D>, from: Int, to: Int) -> Bool {
+spec fn State.has_stopped_only(self, before: State<K, V, D>, from: Int, to: Int) -> Bool {
   @stack.size == before.stack.size
     and @memos.size() == before.memos.size()
     and (every at, frame in before.stack {

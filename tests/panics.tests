@@ -14,7 +14,9 @@ fn try_query(edit shares: Shares, key: Int) -> Int? {
   (answer, updated) = tasks.isolated(() => {
     var draft = copy shares
     (draft.query(key, share), draft)
-  }) catch _ { return none }
+  }) catch _ {
+    return none
+  }
 
   shares = updated
   answer
