@@ -52,3 +52,26 @@ test "a cycle can be far longer than the limit" {
 
   panic("link 2 is on the cycle")
 }
+
+type Cell = at(Int, Int) | total
+
+// Each cell of a square sheet adds one to the cell below it, and the total adds them all up.
+fn column_total(edit reader: Reader<Cell, Int, Int>, cell: Cell, size: Int) -> Int {
+  match cell {
+    :at(column, row) => if row == size { 1 } else { reader.query(:at(column, row + 1)) + 1 }
+    :total => {
+      var total = 0
+      for column in 1..=size {
+        for row in 1..=size { total += reader.query(:at(column, row)) }
+      }
+
+      total
+    }
+  }
+}
+
+test "a query that reads many long chains isn't started again for each of them" {
+  var sheet = Engine<Cell, Int, Int>.new(max_nesting: 50)
+  expect sheet.query(:total, column_total(_, _, 100)) == 100 * 5050
+  expect sheet.last_runs().count(cell => cell == :total) == 2
+}
