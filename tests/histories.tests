@@ -3,6 +3,7 @@ import incremental { Cycle, Engine, Evaluate }
 import random
 import ./model { Action, Diagnostic, FreshRun, Line, Program, Read, Result }
 import ./numbered { Name, Numbered, Value }
+import ./restarts { check_restarts }
 
 // How large a world's programs may be, and how far on a query's usual reads go.
 data Scale { max_queries: Int, input_count: Int, reach: Int }
@@ -136,6 +137,7 @@ fn World.check_runs(edit self, fresh: FreshRun) {
   runs = @engine.last_runs().map(key => key.number())
   expect @max_nesting is not none or Set.of(runs).size == runs.size
   expect runs.size <= 2 * fresh.results.size
+  if @max_nesting is some(limit) { check_restarts(runs, limit) }
   for key in runs {
     expect fresh.results.has(key)
     expect not @reached.has(key)
