@@ -20,4 +20,6 @@
 
 ## Other rules
 - A rerun that fails with a cycle always counts as a change, even if it failed the same way before.
+- Under a `max_nesting` of m, a query is restarted k times only if its request runs at least
+  (m + k) choose k different queries.
 - Changing an input and then changing it back is still a change, so the queries that read it rerun.

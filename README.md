@@ -84,10 +84,14 @@ round, but a long chain of queries that all have to run can overflow the stack. 
 stack held 200,000 very simple ones, and a task or a browser has far less room.
 
 So if your users decide the depth, pass `max_nesting`, and a chain can be of any length. Up to that
-depth nothing differs. Past it, the engine stops the waiting runs with the failure `Postponed`, and
+depth nothing differs. Past it, the engine stops waiting runs with the failure `Postponed`, and
 starts them again when what they were reading is ready. The answers are the same, each query still
 finishes once, and a request starts at most twice as many runs as it has queries. Let `Postponed`
 pass, by catching `Cycle(_)` and not `_`.
+
+Choose as large a limit as your stack has room for, since a restart repeats a query's work. With
+500, no query is restarted more than twice in a request of under 21 million queries. With 1, a query
+is restarted for each one that it waits for.
 
 On a chain of a million spreadsheet rows, with two queries to a row, the first request takes about a
 second, and confirming it after an unrelated change takes 70 ms. With a discard, memory peaks at
@@ -143,7 +147,8 @@ cycles, are compared with a plain model that runs each request from scratch. The
 
 - results, diagnostics and cycles equal the fresh run's, with and without `max_nesting`;
 - a query runs only if the request needs it, and it's new or something that it read has changed;
-- with no `max_nesting`, no query starts twice in a round;
+- with no `max_nesting`, no query starts twice in a round, and with one, none is restarted more
+  often than NOTES.md allows;
 - requests leave the inputs alone, and a discard keeps as many queries as it should.
 
 Most of the programs have up to ten queries, and Ints for keys and values. Others have up to 200, or

@@ -134,8 +134,9 @@ type State<K: Key + Copy + Owned, V: Equal + Copy + Owned, D: Copy + Owned> {
   }
 
 // A query runs inside the one that reads it, so a long enough chain of them overflows the stack.
-// With a `max_nesting`, a chain can be of any length. When it gets that deep, the engine stops the
-// runs in progress, and starts each again once the query that it was reading is ready.
+// With a `max_nesting`, a chain can be of any length. When it gets that deep, the engine stops some
+// or all of the runs in progress, and starts each again once the query that it was reading is
+// ready.
 pub fn Engine.new(max_nesting: Int? = none) -> Engine<K, V, D> {
   require max_nesting is not some(limit) or limit >= 1
 
@@ -275,7 +276,7 @@ fn Engine.request(edit self, key: K, take evaluate: Evaluate<K, V, D>) -> QueryI
   id = @state.memos.find_or_add(key)
   if not @state.is_current(id) {
     var reader = Reader { state: replace(edit @state, State {}), max_nesting: @max_nesting }
-    reader.refresh(id) catch Postponed { reader.resume() }
+    reader.refresh(id)
     swap(edit @state, edit reader.state)
   }
 

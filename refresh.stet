@@ -16,6 +16,9 @@ type Frame {
   // Whether its run has started, so that its memo's steps are that run's.
   has_started: Bool = false,
 
+  // How many times its run has been started again, after being postponed.
+  restarts: Int = 0,
+
   // Whether it has been found on a cycle, which settles its outcome.
   is_on_cycle: Bool = false,
 }
@@ -27,25 +30,17 @@ fn State.top(self) -> edit Frame { @stack[@stack.size - 1] }
 
 fn State.is_current(self, id: QueryId) -> Bool { @memos.at(id).confirmed_in == @inputs.round }
 
-// Starts on the query that a request asks for.
-fn Reader.refresh(edit self, id: QueryId) fails Postponed {
+// Brings the query that a request asks for up to date.
+fn Reader.refresh(edit self, id: QueryId) {
   proved require @state.memos.has(id) and not @state.is_current(id) and @state.stack.is_empty()
 
+  claim @state.stack.is_empty()
+
   @state.enter(id)
-  @work_down_to(0)
+  @work_down_to(0) catch Postponed { panic("a postponement stops runs, and not their request") }
 }
 
-// Finishes a request whose runs were postponed. Their frames have stayed on the stack, so a cycle
-// through them is still found.
-fn Reader.resume(edit self) {
-  claim if old @is_postponing { @state.stack.is_empty() }
-
-  while @is_postponing {
-    @is_postponing = false
-    @work_down_to(0) catch Postponed {}
-  }
-}
-
+// Finishes the queries from this position up. If a run is waiting for them, it's just below.
 // Checking uses the engine's own stack, so only runs nest on the machine's.
 fn Reader.work_down_to(edit self, base: Size) fails Postponed {
   claim if succeeds { @state.stack.size <= base } else { @is_postponing }
@@ -55,11 +50,31 @@ fn Reader.work_down_to(edit self, base: Size) fails Postponed {
       :settled => @state.leave()
       :waits_for(dependency) => @state.enter(dependency)
       :must_run => {
-        @run_top()
+        if @nesting == @max_nesting {
+          @is_postponing = true
+          fail Postponed {}
+        }
+
+        position = @state.stack.size - 1
+        @run_top() catch Postponed {
+          if base > 0 and @state.stops_with(base - 1, position) { fail Postponed {} }
+
+          // The stopped runs' frames have stayed on the stack, so this loop will start each again,
+          // and a cycle through them is still found.
+          @is_postponing = false
+          continue
+        }
+
         @state.leave()
       }
     }
   }
+}
+
+// Whether a run is stopped along with the one that it's waiting for. It isn't if it has been
+// restarted more often, or else a query that reads many long chains would start again for each.
+fn State.stops_with(self, waiting: Int, stopped: Int) -> Bool {
+  @stack[waiting].restarts <= @stack[stopped].restarts
 }
 
 // Puts a query on the stack. If it's already there, it has come to wait for itself.
@@ -210,14 +225,10 @@ fn Reader.run_top(edit self) fails Postponed {
   // Only a limit on nesting can make a run start again.
   require @max_nesting is not none or not @state.top().has_started
 
-  claim if succeeds { @state.is_top_finished() }
-
-  if @nesting == @max_nesting {
-    @is_postponing = true
-    fail Postponed {}
-  }
+  claim if succeeds { @state.is_top_finished() } else { @is_postponing }
 
   id = @state.top().id
+  if @state.top().has_started { @state.top().restarts += 1 }
   @state.top().has_started = true
   @state.memos.at(id).steps.clear()
   @state.runs.push(id)

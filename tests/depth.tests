@@ -53,6 +53,19 @@ test "a cycle can be far longer than the limit" {
   panic("link 2 is on the cycle")
 }
 
+// Each link first reads a side chain of two, which has it restarted before it reads the next link.
+fn branched_link(edit reader: Reader<Int, Int, Int>, key: Int) -> Int {
+  if key == 0 or key % 3 == 1 { return 0 }
+  if key % 3 == 2 { return reader.query(key - 1) }
+  reader.query(key - 1) + reader.query(key - 3) + 1
+}
+
+test "runs that have been restarted count toward the limit too" {
+  set_time_limit(120s)
+  var chain = Chain.new(max_nesting: 2)
+  expect chain.query(3 * length, branched_link) == length
+}
+
 type Cell = at(Int, Int) | total
 
 // Each cell of a square sheet adds one to the cell below it, and the total adds them all up.
