@@ -105,15 +105,18 @@ have no model of your evaluation function, so they're about what a run read. Tha
 the same answers and diagnostics is only tested.
 
 - **Inputs.** Setting or removing an input changes that input and no other, and says truly whether
-  it differed. A query that reads an input gets its present value.
+  it differed. A query that reads an input gets its present value. That requests leave the inputs
+  alone is only tested.
 - **Reads are recorded.** Each input that a run reads, and each diagnostic that it reports, is added
   to its record. So is each query, by the step that `Reader.query` begins with. That a run's result
   is the one that's stored, and that its readers are given, is only tested.
 - **No stale answer.** A request gives the answer that's stored for its key. Nothing that this
   depends on, directly or not, has changed since the query that read it last ran, or was last found
   on a cycle.
-- **One run to a round.** A query that's up to date doesn't run again in that round, unless the
-  engine forgets its answers. A request does that just when the evaluation function differs.
+- **One run to a round.** Asking again for a query that's up to date, with the same function, runs
+  nothing and forgets nothing. No edit forgets an answer, and one that's no change doesn't end the
+  round. Within a request, a query that's up to date isn't run when another reads it. That a request
+  which has work to do keeps the other answers is only tested.
 - **Early cutoff.** A run starts only if the query has no answer yet, its last run was stopped, or
   something that it read has changed. Storing a result counts as a change just when it isn't a value
   that's equal to the last. That no query runs which the request doesn't need is only tested.
@@ -137,7 +140,7 @@ The proofs can't follow a call of an evaluation function, so they rely on these 
 panic, and only a bug in the engine can fail one.
 
 - A query that reads or reports, or whose run has just ended, is the one on top of the stack.
-- An answer is only given from a query that's up to date, and a request changes no input.
+- An answer is only given from a query that's up to date, and no input is set during a request.
 - With no `max_nesting`, no run starts a second time.
 
 ## What's tested

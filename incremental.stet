@@ -148,6 +148,7 @@ pub fn Engine.set_input(edit self, key: K, take value: V) -> ignorable Bool {
   claim @input(key) == some(old value)
   claim every other: K { other == key or @input(other) == (old self).input(other) }
   claim result == ((old self).input(key) != some(old value))
+  claim @state.has_only_changed_inputs(old @state, result)
 
   @state.inputs.put(key, value)
 }
@@ -157,6 +158,7 @@ pub fn Engine.remove_input(edit self, key: K) -> ignorable Bool {
   claim @input(key) is none
   claim every other: K { other == key or @input(other) == (old self).input(other) }
   claim result == ((old self).input(key) is not none)
+  claim @state.has_only_changed_inputs(old @state, result)
 
   @state.inputs.put(key, none)
 }
@@ -174,6 +176,10 @@ pub fn Engine.query(edit self, key: K, take evaluate: Evaluate<K, V, D>) -> V fa
     none => false
   }
 
+  claim if (old @state).answered_by(key) == some(old evaluate) {
+    @state.has_run_nothing(old @state)
+  }
+
   id = @request(key, evaluate)
   @state.answer(id)
 }
@@ -189,6 +195,10 @@ pub fn Engine.diagnostics(edit self, key: K, take evaluate: Evaluate<K, V, D>) -
     any id in 0..@state.memos.size() {
       @state.memos.key(id) == key and @state.memos.are_diagnostics(id, result)
     }
+  }
+
+  claim if (old @state).answered_by(key) == some(old evaluate) {
+    @state.has_run_nothing(old @state)
   }
 
   id = @request(key, evaluate)
@@ -271,6 +281,9 @@ pub fn Engine.discard_unused(edit self, rounds: Int = 1) {
 // Brings a key up to date.
 fn Engine.request(edit self, key: K, take evaluate: Evaluate<K, V, D>) -> QueryId {
   claim @state.has_answered(key) and @state.memos.has(result) and @state.memos.key(result) == key
+  claim if (old @state).answered_by(key) == some(old evaluate) {
+    @state.has_run_nothing(old @state)
+  }
 
   @state.begin_request(evaluate)
   id = @state.memos.find_or_add(key)

@@ -17,6 +17,25 @@ spec fn State.has_answered(self, key: K) -> Bool {
     }
 }
 
+// The function that has answered a key since an input last changed, if any has.
+spec fn State.answered_by(self, key: K) -> Evaluate<K, V, D>? {
+  memo = try @memos.get(key)
+  if @inputs.has_changes or memo.confirmed_in != @inputs.round { return none }
+  (try @evaluate).value
+}
+
+// A request ran no query, and left every answer and input as it was.
+spec fn State.has_run_nothing(self, before: State<K, V, D>) -> Bool {
+  @runs.is_empty()
+    and identical(@inputs, before.inputs)
+    and every key: K { identical(@memos.get(key), before.memos.get(key)) }
+}
+
+// An edit has forgotten no answer, and if it was no change, it hasn't ended the round either.
+spec fn State.has_only_changed_inputs(self, before: State<K, V, D>, is_change: Bool) -> Bool {
+  identical(self, if is_change { State { ..before, inputs: @inputs } } else { before })
+}
+
 // Whether two memos differ only in the ids by which their engines know the keys that they read.
 spec fn is_same_memo<K: Key + Copy + Owned, V: Equal + Copy + Owned, D: Copy + Owned>(
   before: State<K, V, D>,
