@@ -7,8 +7,19 @@
 - **May a query recover from a cycle?** The spec only says that a cycle is reported. Here a query
   that's on the cycle always fails, since its answer would otherwise depend on which key was asked
   for first. Any other query may catch the failure.
+- **Is `==` the right test for "no change"?** The spec has the user bring equality, so that's what
+  is used, for inputs and settings as well as results. But an input that's set to the same Map in
+  another order, or from 0.0 to -0.0, keeps its old value, and answers then differ from a fresh
+  run's. Counting every `set_input` as a change would mend that for inputs, at the cost of reruns.
+  Nothing would for results or settings, since Stet has no stricter comparison that can run.
+- **Is the same cycle an "equal result"?** Here it isn't, so editing a query on a cycle reruns all
+  that read the cycle. If each of those returns the `Cycle` in its result, comparing them is
+  quadratic: 40,000 readers of a cycle of 40,000 took 4 seconds. The alternative is to compare a
+  cycle with the last one as it closes, and spare its readers.
 
 ## Rules that must always hold
+In these, a value that's `==` to another is the same value.
+
 1. I get the answer that a fresh run would give, whatever I changed, asked for or discarded before.
 2. I get the diagnostics that a fresh run would give: none lost, none stale and none doubled.
 3. No query runs twice unless I changed an input or the evaluation function in between. If I set

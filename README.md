@@ -59,16 +59,20 @@ it with `stet build demo/main.stet -o tmp/checker`.
 - **`evaluate`** is a named function, so the compiler keeps it from reading files, clocks or your
   variables. Give it settings as in `evaluate(_, _, settings)`. Each request compares those, and if
   they or the function differ, every answer is forgotten. Return your own errors as values.
-- **Equal values must be interchangeable,** since a result or an input that's `==` to the last is no
-  change. Note that `==` ignores the order of a Map or a Set, and the sign of a zero. Each read
-  copies its value, so keep a large one in a `Frozen`.
+- **Equal values must be interchangeable,** since a result, an input or a setting that's `==` to the
+  last is no change. `==` ignores the order of a Map or a Set, and the sign of a zero, so changing
+  just those leaves the old answers. A NaN always counts as a change, so with one in the settings,
+  each request starts from nothing. Where that matters, use a List, or give your type its own
+  `equals` that compares a float's `bits()`.
+- **Each read copies its value,** so keep a large one in a `Frozen`.
 - **Diagnostics** come in the order that a fresh run would report them, with each query's given
   once. Collecting them walks all that the query depends on, so for several keys, ask for one query
   that reads them all.
 - **A cycle** fails every query that's on it, even one that catches the failure. `cycle.keys()`
   lists them in the order that they read each other, from the one that was read or requested. A
   query that's outside the cycle can recover with `catch Cycle(cycle) { … }`, and then also gets the
-  diagnostics that were reported before the cycle closed.
+  diagnostics that were reported before the cycle closed. Listing a cycle's keys or comparing two
+  `Cycle`s takes time in proportion to its length, so don't keep a long one in many results.
 - **A round** is all the requests between two input changes. Nothing is discarded until you call
   `discard_unused`, which never drops an input or what the latest round needed.
 - **An engine is plain data,** so a page can keep it in a var, and a copy is independent of it.
@@ -87,7 +91,7 @@ So if your users decide the depth, pass `max_nesting`, and a chain can be of any
 depth nothing differs. Past it, the engine stops waiting runs with the failure `Postponed`, and
 starts them again when what they were reading is ready. The answers are the same, each query still
 finishes once, and a request starts at most twice as many runs as it has queries. Let `Postponed`
-pass, by catching `Cycle(_)` and not `_`.
+pass, by catching `Cycle(_)` and not `_`. Failing with one of your own is a panic.
 
 Choose as large a limit as your stack has room for, since a restart repeats a query's work. With
 500, no query is restarted more than twice in a request of under 21 million queries. With 1, a query
