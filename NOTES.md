@@ -1,21 +1,7 @@
 # Notes
 
 ## Open questions about the spec
-- **Very long chains.** Queries that read each other nest on the stack, which is finite. The only
-  way past that is to stop some runs and start them again, but "a query runs at most once". The
-  spec's promise is the default, and a user who needs more depth has to ask for restarts.
-- **May a query recover from a cycle?** The spec only says that a cycle is reported. Here a query
-  that's on the cycle always fails, since its answer would otherwise depend on which key was asked
-  for first. Any other query may catch the failure.
-- **Is `==` the right test for "no change"?** The spec has the user bring equality, so that's what
-  is used, for inputs and settings as well as results. But an input that's set to the same Map in
-  another order, or from 0.0 to -0.0, keeps its old value, and answers then differ from a fresh
-  run's. Counting every `set_input` as a change would mend that for inputs, at the cost of reruns.
-  Nothing would for results or settings, since Stet has no stricter comparison that can run.
-- **Is the same cycle an "equal result"?** Here it isn't, so editing a query on a cycle reruns all
-  that read the cycle. If each of those returns the `Cycle` in its result, comparing them is
-  quadratic: 40,000 readers of a cycle of 40,000 took 4 seconds. The alternative is to compare a
-  cycle with the last one as it closes, and spare its readers.
+None.
 
 ## Rules that must always hold
 In these, a value that's `==` to another is the same value.
@@ -28,9 +14,28 @@ In these, a value that's `==` to another is the same value.
    A rerun that gives an equal result is no change.
 5. A cycle tells me exactly which keys are on it, and the engine goes on working.
 6. An input keeps the value that I gave it until I change it.
+7. If I apply each refresh's lists to what I'm showing, and drop a key's answer when I stop watching
+   it, I show exactly what a fresh run of the watched keys gives.
+8. A refresh lists nothing that I'm already showing.
+9. A refresh runs only what ordinary requests for the watched keys would have to.
 
 ## Other rules
-- A rerun that fails with a cycle always counts as a change, even if it failed the same way before.
+- A rerun that fails with a cycle always counts as a change to the queries that read it, even if it
+  failed the same way before. A refresh still lists the cycle only if its keys differ.
 - Under a `max_nesting` of m, a query is restarted k times only if its request runs at least
   (m + k) choose k different queries.
 - Changing an input and then changing it back is still a change, so the queries that read it rerun.
+- Watching a key, or stopping, says whether it made a difference, runs nothing and doesn't end a
+  round. Keys are in the order that they were watched, and one that's stopped and watched again is
+  new, and last.
+- A refresh is one request for all the watched keys, in order, and never fails with a cycle. It
+  lists each watched key that's new, or whose answer differs from the previous refresh's.
+- It also lists each query whose own diagnostics differ from the previous refresh's: first those
+  that a fresh run of the watched keys would start, in that order, and then, with empty lists, those
+  that have left the view, in their previous order.
+- A discard also keeps each watched query that's remembered, and all that it last read.
+- A refresh walks what's in view a few times at most, and not at all if the inputs, the watches and
+  the function are untouched since the previous one.
+- A request with a different function forgets every answer, so the next refresh runs the watched
+  keys again, even if it's given the previous refresh's function. It still lists only what differs.
+- A refresh is a request even if no key is watched, so it can start a round.
