@@ -7,7 +7,7 @@
 
 pub module
 
-part cycle, refresh, terms
+part cycle, terms, update
 
 import ./core/inputs { Inputs, Round }
 import ./core/memos { Memo, Memos, Outcome, QueryId, Step }
@@ -235,13 +235,13 @@ pub fn Engine.discard_unused(edit self, rounds: Int = 1) {
 
   // An input that has no value takes up room only if one of those queries has read it.
   claim every id in 0..@state.inputs.size() {
-    @state.inputs.is_set(id) or @state.memos.is_watching(id)
+    @state.inputs.is_set(id) or @state.memos.reads_input(id)
   }
 
   edit state = @state
   spec before = state
   queries = state.memos.discard_through(state.inputs.round - rounds)
-  inputs = state.inputs.discard_missing(state.memos.watched_inputs())
+  inputs = state.inputs.discard_missing(state.memos.read_inputs())
   state.memos.renumber_steps(inputs, queries)
   state.runs = state.runs.map(id => queries.new_id(id))
 
@@ -289,7 +289,7 @@ fn Engine.request(edit self, key: K, take evaluate: Evaluate<K, V, D>) -> QueryI
   id = @state.memos.find_or_add(key)
   if not @state.is_current(id) {
     var reader = Reader { state: replace(edit @state, State {}), max_nesting: @max_nesting }
-    reader.refresh(id)
+    reader.update(id)
     swap(edit @state, edit reader.state)
   }
 
@@ -312,7 +312,7 @@ pub fn Reader.input(edit self, key: K) -> V? {
     @state.added_step(old @state, running) is some(:input(id)) and @state.inputs.key(id) == key
   }
 
-  id = @state.inputs.watch(key)
+  id = @state.inputs.find_or_add(key)
   @record(:input(id))
   @state.inputs.value(id)
 }

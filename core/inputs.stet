@@ -77,8 +77,8 @@ pub fn Inputs.begin_request(edit self) {
   @has_changes = false
 }
 
-// Returns an id by which a query can watch this input, whether or not it's set.
-pub fn Inputs.watch(edit self, key: K) -> InputId {
+// Returns an id by which a query can depend on this input, whether or not it's set.
+pub fn Inputs.find_or_add(edit self, key: K) -> InputId {
   claim @value(result) == @get(key)
   claim every other: K { @get(other) == (old self).get(other) }
 
@@ -93,16 +93,16 @@ pub fn Inputs.has_changed_since(self, id: InputId, round: Round) -> Bool {
   @entries.value_at(id).changed_in > round
 }
 
-// Forgets the missing inputs that no query is watching.
-pub fn Inputs.discard_missing(edit self, watched: Set<InputId>) -> Renumbering {
+// Forgets the missing inputs that no query has read.
+pub fn Inputs.discard_missing(edit self, needed: Set<InputId>) -> Renumbering {
   claim every key: K { @get(key) == (old self).get(key) }
   claim @round == old @round and @has_changes == old @has_changes
   claim result.relates(old @entries, @entries)
   claim every id in 0..old @entries.size {
-    (result.get(id) is not none) == ((old self).is_set(id) or watched.has(id))
+    (result.get(id) is not none) == ((old self).is_set(id) or needed.has(id))
   }
 
   is_kept =
-    List.filled_by(@entries.size, id => @entries.value_at(id).value is not none or watched.has(id))
+    List.filled_by(@entries.size, id => @entries.value_at(id).value is not none or needed.has(id))
   renumbering.compact(edit @entries, is_kept)
 }

@@ -24,9 +24,9 @@ test "putting what's already there is no change" {
   expect inputs.round == 2
 }
 
-test "a missing input can be watched" {
+test "a query can depend on a missing input" {
   var inputs = Inputs<Text, Int>.new()
-  width = inputs.watch("width")
+  width = inputs.find_or_add("width")
   expect inputs.value(width) is none and not inputs.has_changed_since(width, 1)
   expect inputs.put("width", 3)
   inputs.begin_request()
@@ -34,12 +34,12 @@ test "a missing input can be watched" {
   expect inputs.has_changed_since(width, 1) and not inputs.has_changed_since(width, 2)
 }
 
-test "only a missing input that nobody watches is forgotten" {
+test "only a missing input that no query has read is forgotten" {
   var inputs = Inputs<Text, Int>.new()
   expect inputs.put("removed", 1) and inputs.put("removed", none) and inputs.put("set", 2)
-  _ = inputs.watch("abandoned")
-  awaited = inputs.watch("awaited")
+  _ = inputs.find_or_add("abandoned")
+  awaited = inputs.find_or_add("awaited")
   new_ids = inputs.discard_missing(Set.of([awaited]))
   expect inputs.entries.keys() == ["set", "awaited"]
-  expect new_ids.new_id(awaited) == inputs.watch("awaited")
+  expect new_ids.new_id(awaited) == inputs.find_or_add("awaited")
 }

@@ -49,7 +49,7 @@ pub spec fn Memos.has(self, id: QueryId) -> Bool { 0 <= id < @table.size }
 pub spec fn Memos.get(self, key: K) -> Memo<K, V, D>? { @table.get(key) }
 
 // Whether any memo has a step that reads this input.
-pub spec fn Memos.is_watching(self, input: InputId) -> Bool {
+pub spec fn Memos.reads_input(self, input: InputId) -> Bool {
   any id in 0..@table.size { @at(id).reads_input(input) }
 }
 
@@ -87,17 +87,17 @@ pub fn Memos.discard_through(edit self, round: Round) -> Renumbering {
   renumbering.compact(edit @table, is_kept)
 }
 
-pub fn Memos.watched_inputs(self) -> Set<InputId> {
-  claim every input: InputId { result.has(input) == @is_watching(input) }
+pub fn Memos.read_inputs(self) -> Set<InputId> {
+  claim every input: InputId { result.has(input) == @reads_input(input) }
 
-  var watched = Set<InputId>()
+  var inputs = Set<InputId>()
   for _, memo in @table {
     for step in memo.steps {
-      if step is :input(id) { watched.add(id) }
+      if step is :input(id) { inputs.add(id) }
     }
   }
 
-  watched
+  inputs
 }
 
 pub fn Memos.renumber_steps(edit self, inputs: Renumbering, queries: Renumbering) {

@@ -31,7 +31,7 @@ fn State.top(self) -> edit Frame { @stack[@stack.size - 1] }
 fn State.is_current(self, id: QueryId) -> Bool { @memos.at(id).confirmed_in == @inputs.round }
 
 // Brings the query that a request asks for up to date.
-fn Reader.refresh(edit self, id: QueryId) {
+fn Reader.update(edit self, id: QueryId) {
   proved require @state.memos.has(id) and not @state.is_current(id) and @state.stack.is_empty()
 
   claim @state.stack.is_empty()
