@@ -11,6 +11,7 @@ part cycle, terms, update
 
 import ./core/inputs { Inputs, Round }
 import ./core/memos { Memo, Memos, Outcome, QueryId, Step }
+import ./core/watches { Watches }
 
 // Works out the result for one key. It's a stored function, so it can't use a port or change
 // anything but its reader.
@@ -24,6 +25,7 @@ pub data Postponed {}
 // Holds the inputs and the remembered answers. It's plain data, so a page can keep it in a var.
 pub type Engine<K: Key + Copy + Owned, V: Equal + Copy + Owned, D: Copy + Owned> {
   state: State<K, V, D> = State {},
+  watches: Watches<K> = Watches.new(),
   max_nesting: Int?,
 }
   // No request is ever left half done. Stet undoes or drops a value that a panic was changing.
@@ -205,6 +207,12 @@ pub fn Engine.diagnostics(edit self, key: K, take evaluate: Evaluate<K, V, D>) -
   @state.check_success(id)
   @state.memos.diagnostics(id)
 }
+
+// Watches a key, after those that are already watched, and returns whether it's new. Nothing runs.
+pub fn Engine.watch(edit self, key: K) -> ignorable Bool { @watches.add(key) }
+
+// Stops watching a key, and returns whether it was watched.
+pub fn Engine.unwatch(edit self, key: K) -> ignorable Bool { @watches.remove(key) }
 
 // Returns the keys that the latest request had to run, in the order that they started.
 pub fn Engine.last_runs(self) -> List<K> { @state.runs.map(id => @state.memos.key(id)) }
