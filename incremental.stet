@@ -222,7 +222,8 @@ pub fn Engine.memo_count(self) -> Size { @state.memos.size() }
 
 // Forgets the queries that no request has needed in the last few rounds. A round is all the
 // requests between two input changes, so the default keeps just what the latest of those needed,
-// even if inputs have changed since. It takes time in proportion to all that the engine holds.
+// even if inputs have changed since. It also keeps each watched query and all that it last read,
+// however long ago. It takes time in proportion to all that the engine holds.
 pub fn Engine.discard_unused(edit self, rounds: Int = 1) {
   require rounds >= 1
 
@@ -248,7 +249,11 @@ pub fn Engine.discard_unused(edit self, rounds: Int = 1) {
 
   edit state = @state
   spec before = state
-  queries = state.memos.discard_through(state.inputs.round - rounds)
+  watched = @watches.keys().filter_map(key => state.memos.find(key))
+  queries = state.memos.discard_through(
+    state.inputs.round - rounds,
+    spared: state.memos.reached_from(watched),
+  )
   inputs = state.inputs.discard_missing(state.memos.read_inputs())
   state.memos.renumber_steps(inputs, queries)
   state.runs = state.runs.map(id => queries.new_id(id))

@@ -1,6 +1,6 @@
 // What the engine remembers of each query: its answer, and the steps that led to it.
 
-part diagnostics
+part diagnostics, reach
 
 import ../incremental { Cycle }
 import ./inputs { InputId, Round }
@@ -57,6 +57,8 @@ pub spec fn Memo.reads_input(self, input: InputId) -> Bool {
   any step in @steps { step is :input(id) and id == input }
 }
 
+pub fn Memos.find(self, key: K) -> QueryId? { @table.position(key) }
+
 // Returns the id of a key's memo, after adding an empty one if the key is new.
 pub fn Memos.find_or_add(edit self, key: K) -> QueryId { @table.position_or_insert(key, Memo {}) }
 
@@ -64,18 +66,21 @@ pub fn Memos.key(self, id: QueryId) -> read K { @table.key_at(id) }
 
 pub fn Memos.at(self, id: QueryId) -> edit Memo<K, V, D> { @table.value_at(id) }
 
-// Drops the memos that were last confirmed in this round or earlier. Confirming a memo confirms all
-// that it reads, so one that's kept never reads one that's dropped.
-pub fn Memos.discard_through(edit self, round: Round) -> Renumbering {
+// Drops the memos that were last confirmed in this round or earlier, unless they're spared.
+// Confirming a memo confirms all that it reads. So as long as all that a spared memo reads is
+// spared too, one that's kept never reads one that's dropped.
+pub fn Memos.discard_through(edit self, round: Round, spared: Set<QueryId>) -> Renumbering {
   claim result.relates(old @table, @table)
   claim every id in 0..old @table.size {
-    (result.get(id) is not none) == ((old self).at(id).confirmed_in > round)
+    (result.get(id) is not none) == ((old self).at(id).confirmed_in > round or spared.has(id))
   }
 
   claim every key: K {
     identical(
       @get(key),
-      if (old self).get(key) is some(memo) and memo.confirmed_in > round {
+      if (old self).get(key) is some(memo)
+          and (old self).find(key) is some(id)
+          and (memo.confirmed_in > round or spared.has(id)) {
         some(memo)
       } else {
         none
@@ -83,7 +88,7 @@ pub fn Memos.discard_through(edit self, round: Round) -> Renumbering {
     )
   }
 
-  is_kept = @table.map((_, memo) => memo.confirmed_in > round)
+  is_kept = List.filled_by(@table.size, id => @at(id).confirmed_in > round or spared.has(id))
   renumbering.compact(edit @table, is_kept)
 }
 

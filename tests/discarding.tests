@@ -1,3 +1,4 @@
+import incremental { Cycle }
 import ./sheet { cell, sheet_of }
 
 test "what the last round didn't need is dropped, and comes back on request" {
@@ -47,4 +48,36 @@ test "the largest number of rounds keeps everything" {
   _ = sheet.query("a", cell)
   sheet.discard_unused(Int.max_value())
   expect sheet.memo_count() == 1
+}
+
+test "a watched query is kept with all that it last read, until it's no longer watched" {
+  var sheet = sheet_of([("top", "=middle"), ("middle", "=missing"), ("other", "1")])
+  sheet.watch("top")
+  sheet.watch("never asked for")
+  expect sheet.query("top", cell) == "blank"
+  for n in 0..3 {
+    sheet.set_input("other", "{n}")
+    _ = sheet.query("other", cell)
+    sheet.discard_unused()
+    expect sheet.memo_count() == 4
+  }
+
+  if each(false, true) {
+    sheet.unwatch("top")
+    sheet.discard_unused()
+    expect sheet.memo_count() == 1
+  } else {
+    expect sheet.query("top", cell) == "blank" and sheet.last_runs().is_empty()
+  }
+}
+
+test "a watched query that a discard kept still sees what changed while nobody asked" {
+  var sheet = sheet_of([("top", "=a"), ("a", "=b"), ("b", "=a")])
+  sheet.watch("top")
+  expect sheet.query("top", cell) fails Cycle(_)
+  sheet.set_input("b", "1")
+  _ = sheet.query("other", cell)
+  sheet.discard_unused()
+  expect sheet.memo_count() == 4
+  expect sheet.query("top", cell) == "1" and sheet.last_runs() == ["b", "a", "top"]
 }

@@ -26,6 +26,7 @@ type World<K: Numbered + Key + Copy + Owned, V: Numbered + Equal + Copy + Owned>
 
   inputs: Map<Int, Int> = Map(),
   seen: Map<Int, Seen> = Map(),
+  watched: List<Int> = [],
 
   // The queries that requests have reached since an input last changed.
   reached: Set<Int> = Set(),
@@ -151,10 +152,31 @@ fn World.check_runs(edit self, fresh: FreshRun) {
   }
 }
 
+fn World.watch(edit self, key: Int) {
+  expect @engine.watch(K.for_number(key)) == not @watched.has(key)
+  @watched.push_unique(key)
+}
+
+fn World.unwatch(edit self, key: Int) {
+  expect @engine.unwatch(K.for_number(key)) == @watched.has(key)
+  @watched.retain(other => other != key)
+}
+
+// Adds a query that's remembered, and all that it last read.
+fn World.spare(self, key: Int, edit spared: Set<Int>) {
+  seen = @seen.get(key) else return
+  if not spared.add(key) { return }
+  for read in seen.reads {
+    if read is :query(other) { @spare(other, edit spared) }
+  }
+}
+
 fn World.discard(edit self, rounds: Int) {
   runs = @engine.last_runs()
   @engine.discard_unused(rounds)
-  @seen.retain((_, seen) => @round - seen.round < rounds)
+  var spared = Set<Int>()
+  for key in @watched { @spare(key, edit spared) }
+  @seen.retain((key, seen) => @round - seen.round < rounds or spared.has(key))
   expect @engine.last_runs() == runs
 }
 
@@ -176,6 +198,21 @@ fn World.take_step(edit self, edit rng: random.Rng) {
     else => @ask_for_diagnostics(rng.below(@program.size))
   }
 
+  @check_contents()
+}
+
+fn World.take_watching_step(edit self, edit rng: random.Rng) {
+  match rng.below(12) {
+    0 => @unwatch(rng.choice(@watched) else 0)
+    1 => @unwatch(rng.below(@program.size))
+    2 | 3 => @watch(rng.below(@program.size))
+    else => @take_step(edit rng)
+  }
+
+  @check_contents()
+}
+
+fn World.check_contents(self) {
   expect @engine.memo_count() == @seen.size
   for key in 0..@scale.input_count {
     expect @engine.input(K.for_number(key)).map(it => it.number()) == @inputs.get(key)
@@ -258,4 +295,37 @@ test "an engine is plain data, and each copy keeps the rules by itself" {
     play_with_branches<Int, Int>(u64(seed), max_nesting)
     play_with_branches<Name, Value>(u64(seed), max_nesting)
   }
+}
+
+// Watches keys among all else that a history may do, and now and then changes the code or goes on
+// with a copy of the engine.
+fn play_watching<K: Numbered + Key + Copy + Owned, V: Numbered + Equal + Copy + Owned>(
+  seed: u64,
+  scale: Scale,
+  max_nesting: Int?,
+) {
+  var rng = random.new(seed)
+  var world = World<K, V>.new(edit rng, scale, max_nesting)
+  for _ in 0..150 {
+    if rng.below(30) == 0 { world.change_code(edit rng) }
+    if rng.below(30) == 0 {
+      var branch = copy_of(world)
+      for _ in 0..5 { branch.take_watching_step(edit rng) }
+      if rng.below(2) == 0 { world = branch }
+    }
+
+    world.take_watching_step(edit rng)
+  }
+}
+
+test "histories that watch keys keep the rules" {
+  set_time_limit(120s)
+  max_nesting: Int? = each(none, 1, 2)
+  for seed in 0..300 { play_watching<Int, Int>(u64(seed), small, max_nesting) }
+  for seed in 0..50 { play_watching<Name, Value>(u64(seed), small, max_nesting) }
+  for seed in 0..30 { play_watching<Int, Int>(u64(seed), large, max_nesting) }
+}
+
+test "any history that watches keys keeps the rules" (seed: u64) {
+  play_watching<Int, Int>(seed, small, none)
 }
