@@ -22,10 +22,19 @@ pub type Evaluate<K: Key + Copy + Owned, V: Equal + Copy + Owned, D: Copy + Owne
 // pass. If a query catches it, whatever that run goes on to do is ignored.
 pub data Postponed {}
 
+// A query's result, as `:value(result)`, or its cycle, as `:failure(cycle)`.
+pub type Answer<K: Key + Copy + Owned, V: Owned> = Outcome<K, V>
+
+// What differs between one refresh and the next.
+pub data Changes<K: Key + Copy + Owned, V: Owned> {
+  // Each watched key that's new or has a different answer, in the order that they were watched.
+  answers: List<(K, Answer<K, V>)> = [],
+}
+
 // Holds the inputs and the remembered answers. It's plain data, so a page can keep it in a var.
 pub type Engine<K: Key + Copy + Owned, V: Equal + Copy + Owned, D: Copy + Owned> {
   state: State<K, V, D> = State {},
-  watches: Watches<K> = Watches.new(),
+  watches: Watches<K, Answer<K, V>> = Watches.new(),
   max_nesting: Int?,
 }
   // No request is ever left half done. Stet undoes or drops a value that a panic was changing.
@@ -214,6 +223,20 @@ pub fn Engine.watch(edit self, key: K) -> ignorable Bool { @watches.add(key) }
 // Stops watching a key, and returns whether it was watched.
 pub fn Engine.unwatch(edit self, key: K) -> ignorable Bool { @watches.remove(key) }
 
+// Brings every watched key up to date in one request, and returns what differs from the previous
+// refresh. Nothing that happened between the two hides a change, or makes one up.
+pub fn Engine.refresh(edit self, take evaluate: Evaluate<K, V, D>) -> Changes<K, V> {
+  @state.begin_request(evaluate)
+  var changes = Changes<K, V> {}
+  for key in @watches.keys() {
+    id = @update(key)
+    answer = @state.memos.at(id).outcome else panic("a query that's up to date has an outcome")
+    if @watches.show(key, answer) { changes.answers.push((key, answer)) }
+  }
+
+  changes
+}
+
 // Returns the keys that the latest request had to run, in the order that they started.
 pub fn Engine.last_runs(self) -> List<K> { @state.runs.map(id => @state.memos.key(id)) }
 
@@ -291,7 +314,7 @@ pub fn Engine.discard_unused(edit self, rounds: Int = 1) {
   }
 }
 
-// Brings a key up to date.
+// Makes a request for one key.
 fn Engine.request(edit self, key: K, take evaluate: Evaluate<K, V, D>) -> QueryId {
   claim @state.has_answered(key) and @state.memos.has(result) and @state.memos.key(result) == key
   claim if (old @state).answered_by(key) == some(old evaluate) {
@@ -299,6 +322,11 @@ fn Engine.request(edit self, key: K, take evaluate: Evaluate<K, V, D>) -> QueryI
   }
 
   @state.begin_request(evaluate)
+  @update(key)
+}
+
+// Brings a key up to date, as part of the request that has begun.
+fn Engine.update(edit self, key: K) -> QueryId {
   id = @state.memos.find_or_add(key)
   if not @state.is_current(id) {
     var reader = Reader { state: replace(edit @state, State {}), max_nesting: @max_nesting }

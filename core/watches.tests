@@ -1,5 +1,5 @@
 test "keys stay in the order that they were watched" (toggles: List<(Bool, u8)>) {
-  var watches = Watches<Int>.new(), plain = List<Int>()
+  var watches = Watches<Int, Int>.new(), plain = List<Int>()
   for (is_added, number) in toggles {
     key = Int(number % 8)
     if is_added {

@@ -1,5 +1,5 @@
 // Takes random programs through random histories, and checks the rules of NOTES.md at each step.
-import incremental { Cycle, Engine, Evaluate }
+import incremental { Answer, Cycle, Engine, Evaluate }
 import random
 import ./model { Action, Diagnostic, FreshRun, Line, Program, Read, Result }
 import ./numbered { Name, Numbered, Value }
@@ -28,11 +28,15 @@ type World<K: Numbered + Key + Copy + Owned, V: Numbered + Equal + Copy + Owned>
   seen: Map<Int, Seen> = Map(),
   watched: List<Int> = [],
 
+  // What a user would be showing, who applied each refresh's lists.
+  shown_answers: Map<Int, Result> = Map(),
+
   // The queries that requests have reached since an input last changed.
   reached: Set<Int> = Set(),
 
-  // How many rounds of requests there have been.
+  // How many rounds of requests there have been, and whether the next request starts another.
   round: Int = 0,
+  has_edits: Bool = false,
 }
 
 // Most reads are of later keys, so that programs range from no cycles to many.
@@ -73,6 +77,7 @@ fn World.change(edit self, key: Int, value: Int?) {
   if is_change {
     @mark_readers(:input(key))
     @reached.clear()
+    @has_edits = true
   }
 }
 
@@ -97,14 +102,14 @@ fn World.forget_answers(edit self) {
 }
 
 // Returns what a request should give. Code that was changed and then changed back is no change.
-fn World.expect_request(edit self, key: Int) -> FreshRun {
+fn World.expect_request(edit self, keys: [Int]) -> FreshRun {
   if @last_code != (@program, @is_backward) { @forget_answers() }
   @last_code = (@program, @is_backward)
-  model.run_fresh(if @is_backward { model.backward(@program) } else { @program }, @inputs, key)
+  model.run_fresh(if @is_backward { model.backward(@program) } else { @program }, @inputs, keys)
 }
 
 fn World.ask(edit self, key: Int) {
-  fresh = @expect_request(key)
+  fresh = @expect_request([key])
   result: Result = (:value(
     @engine.query(K.for_number(key), @function()).number()
   )) catch Cycle(cycle) {
@@ -116,13 +121,44 @@ fn World.ask(edit self, key: Int) {
 }
 
 fn World.ask_for_diagnostics(edit self, key: Int) {
-  fresh = @expect_request(key)
+  fresh = @expect_request([key])
   diagnostics = @engine.diagnostics(K.for_number(key), @function()) catch Cycle(cycle) {
     expect fresh.results[key] == :cycle(model.numbers(cycle))
     return @check_runs(fresh)
   }
 
   expect fresh.results[key] is :value(_) and diagnostics == fresh.diagnostics
+  @check_runs(fresh)
+}
+
+fn as_result<K: Numbered + Key + Copy + Owned, V: Numbered + Owned>(
+  answer: Answer<K, V>,
+) -> Result {
+  match answer {
+    :value(value) => :value(value.number())
+    :failure(cycle) => :cycle(model.numbers(cycle))
+  }
+}
+
+fn World.refresh(edit self) {
+  fresh = @expect_request(@watched)
+  var asked = copy @engine
+  changes = @engine.refresh(@function())
+
+  answers = changes.answers.map(((key, answer)) => (key.number(), as_result(answer)))
+  expect answers.map(pair => pair.0)
+    == @watched.filter(key => @shown_answers.get(key) != fresh.results[key])
+  for (key, result) in answers { @shown_answers[key] = result }
+  expect @shown_answers == Map.of(@watched, key => (key, fresh.results[key]))
+
+  // It runs just what ordinary requests would.
+  var runs = List<K>()
+  for key in @watched {
+    _ = asked.query(K.for_number(key), @function()) catch Cycle(_) {}
+    runs += asked.last_runs()
+  }
+
+  expect @engine.last_runs() == runs
   @check_runs(fresh)
 }
 
@@ -145,7 +181,8 @@ fn World.check_runs(edit self, fresh: FreshRun) {
     expect not @seen.has(key) or @seen[key].is_stale
   }
 
-  if @reached.is_empty() { @round += 1 }
+  if @has_edits { @round += 1 }
+  @has_edits = false
   for key, result in fresh.results {
     @seen[key] = Seen { result, reads: fresh.reads[key], round: @round }
     @reached.add(key)
@@ -160,6 +197,7 @@ fn World.watch(edit self, key: Int) {
 fn World.unwatch(edit self, key: Int) {
   expect @engine.unwatch(K.for_number(key)) == @watched.has(key)
   @watched.retain(other => other != key)
+  @shown_answers.swap_remove(key)
 }
 
 // Adds a query that's remembered, and all that it last read.
@@ -202,10 +240,11 @@ fn World.take_step(edit self, edit rng: random.Rng) {
 }
 
 fn World.take_watching_step(edit self, edit rng: random.Rng) {
-  match rng.below(12) {
+  match rng.below(16) {
     0 => @unwatch(rng.choice(@watched) else 0)
     1 => @unwatch(rng.below(@program.size))
     2 | 3 => @watch(rng.below(@program.size))
+    4..=6 => @refresh()
     else => @take_step(edit rng)
   }
 

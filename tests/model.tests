@@ -76,9 +76,9 @@ pub data FreshRun {
   active: List<Int> = [],
 }
 
-pub fn run_fresh(program: Program, inputs: Map<Int, Int>, key: Int) -> FreshRun {
+pub fn run_fresh(program: Program, inputs: Map<Int, Int>, keys: [Int]) -> FreshRun {
   var run = FreshRun { program, inputs }
-  run.visit(key)
+  for key in keys { run.visit(key) }
   run
 }
 

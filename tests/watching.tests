@@ -17,3 +17,22 @@ test "watching and stopping run nothing, and don't end a round" {
   sheet.discard_unused()
   expect sheet.memo_count() == 2
 }
+
+test "a refresh lists the answers that are new or different, in watched order" {
+  var sheet = sheet_of([("a", "#c"), ("b", "=c"), ("c", "1")])
+  sheet.watch("b")
+  sheet.watch("a")
+  expect sheet.refresh(cell).answers == [("b", :value("1")), ("a", :value("1"))]
+  sheet.set_input("c", "2")
+  expect sheet.refresh(cell).answers == [("b", :value("2"))]
+  expect sheet.last_runs() == ["c", "b", "a"]
+}
+
+test "a refresh of no keys is still a request" {
+  var sheet = sheet_of([])
+  _ = sheet.query("a", cell)
+  sheet.set_input("b", "1")
+  expect sheet.refresh(cell).answers.is_empty() and sheet.last_runs().is_empty()
+  sheet.discard_unused()
+  expect sheet.memo_count() == 0
+}
