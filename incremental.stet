@@ -11,6 +11,7 @@ part cycle, terms, update
 
 import ./core/inputs { Inputs, Round }
 import ./core/memos { Memo, Memos, Outcome, QueryId, Step }
+import ./core/view { View }
 import ./core/watches { Watches }
 
 // Works out the result for one key. It's a stored function, so it can't use a port or change
@@ -26,15 +27,20 @@ pub data Postponed {}
 pub type Answer<K: Key + Copy + Owned, V: Owned> = Outcome<K, V>
 
 // What differs between one refresh and the next.
-pub data Changes<K: Key + Copy + Owned, V: Owned> {
+pub data Changes<K: Key + Copy + Owned, V: Owned, D: Owned> {
   // Each watched key that's new or has a different answer, in the order that they were watched.
   answers: List<(K, Answer<K, V>)> = [],
+
+  // Each query whose own diagnostics differ, with all that it now has. Those in view are in the
+  // order that a fresh run would start them. Those that have left it follow, with empty lists.
+  diagnostics: List<(K, List<D>)> = [],
 }
 
 // Holds the inputs and the remembered answers. It's plain data, so a page can keep it in a var.
 pub type Engine<K: Key + Copy + Owned, V: Equal + Copy + Owned, D: Copy + Owned> {
   state: State<K, V, D> = State {},
   watches: Watches<K, Answer<K, V>> = Watches.new(),
+  view: View<K, D> = View.new(),
   max_nesting: Int?,
 }
   // No request is ever left half done. Stet undoes or drops a value that a panic was changing.
@@ -225,15 +231,20 @@ pub fn Engine.unwatch(edit self, key: K) -> ignorable Bool { @watches.remove(key
 
 // Brings every watched key up to date in one request, and returns what differs from the previous
 // refresh. Nothing that happened between the two hides a change, or makes one up.
-pub fn Engine.refresh(edit self, take evaluate: Evaluate<K, V, D>) -> Changes<K, V> {
+pub fn Engine.refresh<K, V, D: Equal + Copy + Owned>(
+  edit self,
+  take evaluate: Evaluate<K, V, D>,
+) -> Changes<K, V, D> {
   @state.begin_request(evaluate)
-  var changes = Changes<K, V> {}
+  var changes = Changes<K, V, D> {}, watched = List<QueryId>()
   for key in @watches.keys() {
     id = @update(key)
+    watched.push(id)
     answer = @state.memos.at(id).outcome else panic("a query that's up to date has an outcome")
     if @watches.show(key, answer) { changes.answers.push((key, answer)) }
   }
 
+  changes.diagnostics = @view.show(@state.memos, @state.memos.reached_from(watched))
   changes
 }
 

@@ -126,3 +126,8 @@ pub fn Memos.diagnostics(self, root: QueryId) -> List<D> {
   prove @explains(root, found, visited, sources)
   found
 }
+
+// Returns what a query reported itself, in order.
+pub fn Memo.own_diagnostics(self) -> List<D> {
+  @steps.filter_map(step => if step is :report(diagnostic) { copy diagnostic.value } else { none })
+}

@@ -30,6 +30,10 @@ type World<K: Numbered + Key + Copy + Owned, V: Numbered + Equal + Copy + Owned>
 
   // What a user would be showing, who applied each refresh's lists.
   shown_answers: Map<Int, Result> = Map(),
+  shown_diagnostics: Map<Int, List<Diagnostic>> = Map(),
+
+  // The queries that were in view at the previous refresh, in order.
+  last_view: List<Int> = [],
 
   // The queries that requests have reached since an input last changed.
   reached: Set<Int> = Set(),
@@ -150,6 +154,16 @@ fn World.refresh(edit self) {
     == @watched.filter(key => @shown_answers.get(key) != fresh.results[key])
   for (key, result) in answers { @shown_answers[key] = result }
   expect @shown_answers == Map.of(@watched, key => (key, fresh.results[key]))
+
+  view = fresh.started + @last_view.filter(key => not fresh.started.has(key))
+  expect changes.diagnostics.map(pair => pair.0.number())
+    == view.filter(key => (@shown_diagnostics.get(key) else []) != fresh.own_diagnostics(key))
+  for (key, list) in changes.diagnostics { @shown_diagnostics[key.number()] = list }
+  for key in 0..@program.size {
+    expect (@shown_diagnostics.get(key) else []) == fresh.own_diagnostics(key)
+  }
+
+  @last_view = fresh.started
 
   // It runs just what ordinary requests would.
   var runs = List<K>()

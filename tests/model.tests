@@ -73,6 +73,7 @@ pub data FreshRun {
   results: Map<Int, Result> = Map(),
   reads: Map<Int, List<Read>> = Map(),
   diagnostics: List<Diagnostic> = [],
+  started: List<Int> = [],
   active: List<Int> = [],
 }
 
@@ -80,6 +81,11 @@ pub fn run_fresh(program: Program, inputs: Map<Int, Int>, keys: [Int]) -> FreshR
   var run = FreshRun { program, inputs }
   for key in keys { run.visit(key) }
   run
+}
+
+// What a query reported itself. That's nothing if the run never started it.
+pub fn FreshRun.own_diagnostics(self, key: Int) -> List<Diagnostic> {
+  @diagnostics.filter(diagnostic => diagnostic.key == key)
 }
 
 // Gives the key a result, if it has none yet.
@@ -91,6 +97,7 @@ fn FreshRun.visit(edit self, key: Int) {
     return
   }
 
+  @started.push(key)
   @active.push(key)
   result = @execute(key)
   @results[key] = result

@@ -1,3 +1,5 @@
+import incremental { Engine, Reader }
+import random
 import ./sheet { cell, sheet_of }
 
 test "watching and stopping each say whether they made a difference" {
@@ -35,4 +37,18 @@ test "a refresh of no keys is still a request" {
   expect sheet.refresh(cell).answers.is_empty() and sheet.last_runs().is_empty()
   sheet.discard_unused()
   expect sheet.memo_count() == 0
+}
+
+fn zero<D: Copy + Owned>(edit _reader: Reader<Int, Int, D>, _key: Int) -> Int { 0 }
+
+// Nothing says that D can be compared, so this only compiles if these calls don't need that.
+fn use_without_refreshing<D: Copy + Owned>() {
+  var engine = Engine<Int, Int, D>.new()
+  expect engine.watch(1) and engine.diagnostics(1, zero<D>).is_empty()
+  engine.discard_unused()
+  expect engine.unwatch(1)
+}
+
+test "only a refresh needs diagnostics that can be compared" {
+  use_without_refreshing<random.Rng>()
 }

@@ -1,0 +1,148 @@
+// Worked examples of refreshing, on a sheet whose cells are sums such as "B + 2".
+import incremental { Answer, Engine, Reader }
+
+// A cell's input is its formula, and its result is a number.
+type Value = formula(Text) | number(Int)
+type Sums = Engine<Text, Value, Text>
+
+fn sum(edit reader: Reader<Text, Value, Text>, name: Text) -> Value {
+  if reader.input(name) is not some(:formula(formula)) {
+    reader.report("empty")
+    return :number(0)
+  }
+
+  var total = 0
+  for term in formula.split_text(" + ") {
+    if term == "0" { reader.report("zero") }
+    total += (term.to_int() else number_of(reader.query(term)))
+  }
+
+  :number(total)
+}
+
+// A different function that evaluates in the same way.
+fn same_sum(edit reader: Reader<Text, Value, Text>, name: Text) -> Value { sum(edit reader, name) }
+
+fn number_of(value: Value) -> Int {
+  :number(number) = value else panic("a result is a number")
+  number
+}
+
+fn set(edit sums: Sums, name: Str, formula: Str) { sums.set_input(name, :formula(formula)) }
+
+fn describe(answer: Answer<Text, Value>) -> Text {
+  match answer {
+    :value(value) => "{number_of(value)}"
+    :failure(cycle) => "({cycle.keys().join(" ")})"
+  }
+}
+
+// Refreshes, and returns the two lists in words.
+fn refreshed(edit sums: Sums) -> (Text, Text) {
+  changes = sums.refresh(sum)
+  answers = changes.answers.map(((key, answer)) => "{key} {describe(answer)}")
+  diagnostics = changes.diagnostics.map(((key, list)) => "{key} [{list.join(" ")}]")
+  (answers.join(", "), diagnostics.join(", "))
+}
+
+// Returns a sheet that's showing D and A.
+fn showing_two_cells() -> Sums {
+  var sums = Sums.new()
+  set(edit sums, "A", "B + C")
+  set(edit sums, "B", "2")
+  set(edit sums, "D", "C + 1")
+  expect sums.watch("D") and sums.watch("A")
+  expect refreshed(edit sums) == ("D 1, A 2", "C [empty]")
+  expect sums.last_runs() == ["D", "C", "A", "B"]
+  expect not sums.watch("D") and not sums.unwatch("B")
+  expect refreshed(edit sums) == ("", "") and sums.last_runs().is_empty()
+  sums
+}
+
+test "the first refresh lists everything, and the next nothing" { _ = showing_two_cells() }
+
+test "diagnostics can change alone, and an ordinary request hides no change" {
+  var sums = showing_two_cells()
+  set(edit sums, "B", "0 + 2")
+  expect refreshed(edit sums) == ("", "B [zero]") and sums.last_runs() == ["B"]
+  set(edit sums, "C", "5")
+  expect sums.query("A", sum) == :number(7)
+  expect refreshed(edit sums) == ("D 6, A 7", "C []") and sums.last_runs() == ["D"]
+}
+
+test "neither an edit that's undone nor a different function makes up a change" {
+  var sums = showing_two_cells()
+  set(edit sums, "C", "5")
+  _ = sums.query("A", sum)
+  sums.remove_input("C")
+  expect refreshed(edit sums) == ("", "")
+  changes = sums.refresh(same_sum)
+  expect changes.answers.is_empty() and changes.diagnostics.is_empty()
+  expect sums.last_runs() == ["D", "C", "A", "B"]
+}
+
+test "a discard keeps what's watched" {
+  var sums = showing_two_cells()
+  set(edit sums, "B", "3")
+  _ = sums.query("E", sum)
+  sums.discard_unused()
+  expect sums.memo_count() == 5
+  expect refreshed(edit sums) == ("A 3", "") and sums.last_runs() == ["B", "A"]
+
+  sums.unwatch("A")
+  set(edit sums, "F", "1")
+  _ = sums.query("E", sum)
+  sums.discard_unused()
+  expect sums.memo_count() == 3
+  for name in ["D", "C", "E"] {
+    _ = sums.query(name, sum)
+    expect sums.last_runs().is_empty()
+  }
+}
+
+test "a copy has its own watches and its own previous refresh" {
+  var sums = showing_two_cells()
+  var other = copy sums
+  expect other.unwatch("D") and other.watch("D")
+  set(edit other, "B", "3")
+  expect refreshed(edit other) == ("A 3, D 1", "")
+  expect refreshed(edit sums) == ("", "")
+}
+
+test "queries that leave the view come last, with empty lists" {
+  var sums = Sums.new()
+  set(edit sums, "A", "B + C")
+  sums.watch("A")
+  expect refreshed(edit sums) == ("A 0", "B [empty], C [empty]")
+  set(edit sums, "A", "0 + E")
+  expect refreshed(edit sums) == ("", "A [zero], E [empty], B [], C []")
+  sums.unwatch("A")
+  expect refreshed(edit sums) == ("", "A [], E []")
+}
+
+test "a cycle is an answer, and has the diagnostics from before it closed" {
+  var sums = Sums.new()
+  for (name, formula) in [("A", "0 + B + 0"), ("B", "A"), ("C", "B"), ("D", "4")] {
+    set(edit sums, name, formula)
+  }
+
+  for name in ["C", "A", "D"] { sums.watch(name) }
+  expect refreshed(edit sums) == ("C (B A), A (A B), D 4", "A [zero]")
+  set(edit sums, "B", "1 + A")
+  expect refreshed(edit sums) == ("", "")
+  set(edit sums, "B", "1")
+  expect refreshed(edit sums) == ("C 1, A 1", "A [zero zero]")
+}
+
+test "queries leave the view in their latest order, even if that refresh listed nothing" {
+  var sums = Sums.new()
+  set(edit sums, "A", "B + C")
+  sums.watch("A")
+  _ = sums.refresh(sum)
+  set(edit sums, "A", "C + B")
+  expect refreshed(edit sums) == ("", "")
+  set(edit sums, "A", "1")
+  _ = sums.query("A", sum)
+  if each(false, true) { sums.discard_unused() }
+  expect refreshed(edit sums) == ("A 1", "C [], B []")
+}
