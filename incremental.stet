@@ -42,6 +42,9 @@ pub type Engine<K: Key + Copy + Owned, V: Equal + Copy + Owned, D: Copy + Owned>
   watches: Watches<K, Answer<K, V>> = Watches.new(),
   view: View<K, D> = View.new(),
   max_nesting: Int?,
+
+  // Whether the latest refresh was of these watches, in this round and with this function.
+  is_refreshed: Bool = false,
 }
   // No request is ever left half done. Stet undoes or drops a value that a panic was changing.
   claim @state.stack.is_empty()
@@ -224,10 +227,18 @@ pub fn Engine.diagnostics(edit self, key: K, take evaluate: Evaluate<K, V, D>) -
 }
 
 // Watches a key, after those that are already watched, and returns whether it's new. Nothing runs.
-pub fn Engine.watch(edit self, key: K) -> ignorable Bool { @watches.add(key) }
+pub fn Engine.watch(edit self, key: K) -> ignorable Bool {
+  is_new = @watches.add(key)
+  if is_new { @is_refreshed = false }
+  is_new
+}
 
 // Stops watching a key, and returns whether it was watched.
-pub fn Engine.unwatch(edit self, key: K) -> ignorable Bool { @watches.remove(key) }
+pub fn Engine.unwatch(edit self, key: K) -> ignorable Bool {
+  was_watched = @watches.remove(key)
+  if was_watched { @is_refreshed = false }
+  was_watched
+}
 
 // Brings every watched key up to date in one request, and returns what differs from the previous
 // refresh. Nothing that happened between the two hides a change, or makes one up.
@@ -235,7 +246,9 @@ pub fn Engine.refresh<K, V, D: Equal + Copy + Owned>(
   edit self,
   take evaluate: Evaluate<K, V, D>,
 ) -> Changes<K, V, D> {
-  @state.begin_request(evaluate)
+  @begin_request(evaluate)
+  if @is_refreshed { return Changes {} }
+
   var changes = Changes<K, V, D> {}, watched = List<QueryId>()
   for key in @watches.keys() {
     id = @update(key)
@@ -245,6 +258,7 @@ pub fn Engine.refresh<K, V, D: Equal + Copy + Owned>(
   }
 
   changes.diagnostics = @view.show(@state.memos, @state.memos.reached_from(watched))
+  @is_refreshed = true
   changes
 }
 
@@ -332,8 +346,13 @@ fn Engine.request(edit self, key: K, take evaluate: Evaluate<K, V, D>) -> QueryI
     @state.has_run_nothing(old @state)
   }
 
-  @state.begin_request(evaluate)
+  @begin_request(evaluate)
   @update(key)
+}
+
+fn Engine.begin_request(edit self, take evaluate: Evaluate<K, V, D>) {
+  is_as_before = @state.begin_request(evaluate)
+  if not is_as_before { @is_refreshed = false }
 }
 
 // Brings a key up to date, as part of the request that has begun.
@@ -420,7 +439,8 @@ fn State.begin_read(edit self, key: K) -> QueryId {
   id
 }
 
-fn State.begin_request(edit self, take evaluate: Evaluate<K, V, D>) {
+// Returns whether the inputs and the function are as they were for the last request.
+fn State.begin_request(edit self, take evaluate: Evaluate<K, V, D>) -> Bool {
   proved require @stack.is_empty()
 
   // Answers are forgotten after a change of function, and at no other time.
@@ -436,12 +456,15 @@ fn State.begin_request(edit self, take evaluate: Evaluate<K, V, D>) {
     and not @inputs.has_changes
 
   @runs.clear()
-  if @evaluate is not some(last) or last.read(function => function != evaluate) {
+  is_new_function = @evaluate is not some(last) or last.read(function => function != evaluate)
+  if is_new_function {
     @memos = Memos.new()
     @evaluate = Frozen.of(evaluate)
   }
 
+  is_new_round = @inputs.has_changes
   @inputs.begin_request()
+  not is_new_function and not is_new_round
 }
 
 fn State.fail_if_on_cycle(self) {

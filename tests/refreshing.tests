@@ -146,3 +146,15 @@ test "queries leave the view in their latest order, even if that refresh listed 
   if each(false, true) { sums.discard_unused() }
   expect refreshed(edit sums) == ("A 1", "C [], B []")
 }
+
+test "a refresh runs the watched keys again if another function has had a request" {
+  var sums = showing_two_cells()
+  _ = sums.query("E", same_sum)
+  expect refreshed(edit sums) == ("", "") and sums.last_runs() == ["D", "C", "A", "B"]
+}
+
+test "a refresh with nothing to do is still the latest request" {
+  var sums = showing_two_cells()
+  _ = sums.query("E", sum)
+  expect refreshed(edit sums) == ("", "") and sums.last_runs().is_empty()
+}
