@@ -249,15 +249,14 @@ pub fn Engine.refresh<K, V, D: Equal + Copy + Owned>(
   @begin_request(evaluate)
   if @is_refreshed { return Changes {} }
 
-  var changes = Changes<K, V, D> {}, watched = List<QueryId>()
+  var changes = Changes<K, V, D> {}
   for key in @watches.keys() {
     id = @update(key)
-    watched.push(id)
     answer = @state.memos.at(id).outcome else panic("a query that's up to date has an outcome")
     if @watches.show(key, answer) { changes.answers.push((key, answer)) }
   }
 
-  changes.diagnostics = @view.show(@state.memos, @state.memos.reached_from(watched))
+  changes.diagnostics = @view.show(@state.memos, @state.memos.reached_from(@watches.keys()))
   @is_refreshed = true
   changes
 }
@@ -279,11 +278,11 @@ pub fn Engine.discard_unused(edit self, rounds: Int = 1) {
 
   claim every key: K { @input(key) == (old self).input(key) }
 
-  // It keeps just the queries that were needed in those rounds, each with its answer, its
-  // diagnostics and the keys that it read.
+  // It keeps just the queries that were needed in those rounds or that the watched keys reach, each
+  // with its answer, its diagnostics and the keys that it read.
   claim every key: K {
     if old @state.memos.get(key) is some(memo)
-        and old @state.inputs.round - memo.confirmed_in < rounds {
+        and (old @state.inputs.round - memo.confirmed_in < rounds or (old self).is_in_view(key)) {
       @state.memos.get(key) is some(kept) and is_same_memo(old @state, memo, @state, kept)
     } else {
       @state.memos.get(key) is none
@@ -297,11 +296,23 @@ pub fn Engine.discard_unused(edit self, rounds: Int = 1) {
 
   edit state = @state
   spec before = state
-  watched = @watches.keys().filter_map(key => state.memos.find(key))
-  queries = state.memos.discard_through(
-    state.inputs.round - rounds,
-    spared: state.memos.reached_from(watched),
-  )
+  watched = state.memos.reached_from(@watches.keys())
+  queries = state.memos.discard_through(state.inputs.round - rounds, spared: watched)
+  prove every id in 0..state.memos.size() {
+    before.memos.has(queries.old_id(id))
+      and queries.get(queries.old_id(id)) == id
+      and identical(state.memos.at(id), before.memos.at(queries.old_id(id)))
+  }
+
+  // What's kept reads nothing that was dropped.
+  prove every id in 0..before.memos.size() {
+    if queries.get(id) is not none {
+      every step in before.memos.at(id).steps {
+        if step is :query(dependency) { queries.get(dependency) is not none }
+      }
+    }
+  }
+
   inputs = state.inputs.discard_missing(state.memos.read_inputs())
   state.memos.renumber_steps(inputs, queries)
   state.runs = state.runs.map(id => queries.new_id(id))

@@ -175,3 +175,8 @@ spec fn State.has_stopped_only(self, before: State<K, V, D>, from: Int, to: Int)
           or identical(@memos.at(id), before.memos.at(id)))
     }
 }
+
+// The query is remembered, and it's watched or a watched one last read it, directly or not.
+spec fn Engine.is_in_view(self, key: K) -> Bool {
+  @state.memos.find(key) is some(id) and @state.memos.is_reached(@watches.keys(), id)
+}
