@@ -228,6 +228,14 @@ pub fn Engine.diagnostics(edit self, key: K, take evaluate: Evaluate<K, V, D>) -
 
 // Watches a key, after those that are already watched, and returns whether it's new. Nothing runs.
 pub fn Engine.watch(edit self, key: K) -> ignorable Bool {
+  claim result == not (old @watches).has(key)
+  claim if result { @watches.has_added(old @watches, key) } else { identical(self, old self) }
+  claim identical(self, Engine {
+    ..old self,
+    watches: @watches,
+    is_refreshed: old @is_refreshed and not result,
+  })
+
   is_new = @watches.add(key)
   if is_new { @is_refreshed = false }
   is_new
@@ -235,6 +243,14 @@ pub fn Engine.watch(edit self, key: K) -> ignorable Bool {
 
 // Stops watching a key, and returns whether it was watched.
 pub fn Engine.unwatch(edit self, key: K) -> ignorable Bool {
+  claim result == (old @watches).has(key) and not @watches.has(key)
+  claim if result { @watches.differs_only_in(old @watches, key) } else { identical(self, old self) }
+  claim identical(self, Engine {
+    ..old self,
+    watches: @watches,
+    is_refreshed: old @is_refreshed and not result,
+  })
+
   was_watched = @watches.remove(key)
   if was_watched { @is_refreshed = false }
   was_watched

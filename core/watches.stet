@@ -12,11 +12,41 @@ pub type Watches<K: Key + Copy + Owned, A: Equal + Copy + Owned> {
   table: Map<K, Watch<A>> = Map(),
   next_rank: Int = 0,
 }
+  claim every _, watch in @table { watch.rank < @next_rank }
 
 pub fn Watches.new() -> Watches<K, A> { Watches {} }
 
+pub spec fn Watches.has(self, key: K) -> Bool { @table.has(key) }
+
+pub spec fn Watches.shown(self, key: K) -> A? { (try @table.get(key)).shown }
+
+// Both keys are watched, and the first was watched earlier.
+pub spec fn Watches.is_before(self, first: K, second: K) -> Bool {
+  @table.get(first) is some(earlier)
+    and @table.get(second) is some(later)
+    and earlier.rank < later.rank
+}
+
+// Every other key is as it was: watched or not, in the same order, and showing the same answer.
+pub spec fn Watches.differs_only_in(self, before: Watches<K, A>, key: K) -> Bool {
+  every other: K {
+    other == key or identical(@table.get(other), before.table.get(other))
+  }
+}
+
+// The key is new and last, and no other has been touched.
+pub spec fn Watches.has_added(self, before: Watches<K, A>, key: K) -> Bool {
+  @has(key)
+    and @shown(key) is none
+    and @differs_only_in(before, key)
+    and every other: K { other == key or not @has(other) or @is_before(other, key) }
+}
+
 // Puts a key last, unless it's already watched. Returns whether it's new.
 pub fn Watches.add(edit self, key: K) -> Bool {
+  claim result == not (old self).has(key)
+  claim if result { @has_added(old self, key) } else { identical(self, old self) }
+
   if @table.has(key) { return false }
   @table[key] = Watch { rank: @next_rank }
   @next_rank += 1
@@ -24,17 +54,37 @@ pub fn Watches.add(edit self, key: K) -> Bool {
 }
 
 // Returns whether the key was watched.
-pub fn Watches.remove(edit self, key: K) -> Bool { @table.swap_remove(key) is not none }
+pub fn Watches.remove(edit self, key: K) -> Bool {
+  claim result == (old self).has(key) and not @has(key)
+  claim if result { @differs_only_in(old self, key) } else { identical(self, old self) }
+
+  @table.swap_remove(key) is not none
+}
 
 // Returns the keys in the order that they were watched.
 pub fn Watches.keys(self) -> List<K> {
+  claim never panics
+  claim every key: K { result.has(key) == @has(key) }
+  claim every later, key in result {
+    every earlier in 0..later {
+      result[earlier] != key and not @is_before(key, result[earlier])
+    }
+  }
+
   var positions = List.filled_by(@table.size, position => position)
   positions.sort_by_int(position => @table.value_at(position).rank)
-  positions.map(position => copy @table.key_at(position))
+  keys = positions.map(position => copy @table.key_at(position))
+  prove every position in 0..@table.size { positions.has(position) }
+  prove every position in 0..@table.size { keys.has(@table.key_at(position)) }
+  keys
 }
 
 // Has a watched key show this answer, and returns whether it was showing anything else, or nothing.
 pub fn Watches.show(edit self, key: K, answer: A) -> Bool {
+  claim result == ((old self).shown(key) != some(answer))
+  claim if result { identical(@shown(key), some(answer)) } else { identical(self, old self) }
+  claim @differs_only_in(old self, key)
+
   edit watch = @table[key]
   if watch.shown is some(shown) and shown == answer { return false }
   watch.shown = answer
