@@ -169,6 +169,7 @@ pub fn Engine.set_input(edit self, key: K, take value: V) -> ignorable Bool {
   claim every other: K { other == key or @input(other) == (old self).input(other) }
   claim result == ((old self).input(key) != some(old value))
   claim @state.has_only_changed_inputs(old @state, result)
+  claim identical(self, Engine { ..old self, state: @state })
 
   @state.inputs.put(key, value)
 }
@@ -179,6 +180,7 @@ pub fn Engine.remove_input(edit self, key: K) -> ignorable Bool {
   claim every other: K { other == key or @input(other) == (old self).input(other) }
   claim result == ((old self).input(key) is not none)
   claim @state.has_only_changed_inputs(old @state, result)
+  claim identical(self, Engine { ..old self, state: @state })
 
   @state.inputs.put(key, none)
 }
@@ -200,6 +202,8 @@ pub fn Engine.query(edit self, key: K, take evaluate: Evaluate<K, V, D>) -> V fa
     @state.has_run_nothing(old @state)
   }
 
+  claim @has_kept_refresh(old self, (old self).refreshed_by() == some(old evaluate))
+
   id = @request(key, evaluate)
   @state.answer(id)
 }
@@ -220,6 +224,8 @@ pub fn Engine.diagnostics(edit self, key: K, take evaluate: Evaluate<K, V, D>) -
   claim if (old @state).answered_by(key) == some(old evaluate) {
     @state.has_run_nothing(old @state)
   }
+
+  claim @has_kept_refresh(old self, (old self).refreshed_by() == some(old evaluate))
 
   id = @request(key, evaluate)
   @state.check_success(id)
@@ -262,18 +268,59 @@ pub fn Engine.refresh<K, V, D: Equal + Copy + Owned>(
   edit self,
   take evaluate: Evaluate<K, V, D>,
 ) -> Changes<K, V, D> {
+  claim @is_refreshed and @watches.has_same_keys(old @watches)
+  claim if (old self).refreshed_by() == some(old evaluate) {
+    result.answers.is_empty()
+      and result.diagnostics.is_empty()
+      and @state.has_run_nothing(old @state)
+      and identical(self, Engine { ..old self, state: @state })
+  } else {
+    @has_listed_answers(old @watches, result.answers)
+  }
+
   @begin_request(evaluate)
   if @is_refreshed { return Changes {} }
 
-  var changes = Changes<K, V, D> {}
-  for key in @watches.keys() {
-    id = @update(key)
+  keys = @watches.keys()
+  for key in keys { _ = @update(key) }
+  answers = @show_answers(keys)
+  diagnostics = @view.show(@state.memos, @state.memos.reached_from(keys))
+  @is_refreshed = true
+  Changes { answers, diagnostics }
+}
+
+// Has each watched key show its answer, and returns those that weren't showing it.
+fn Engine.show_answers(edit self, keys: [K]) -> List<(K, Answer<K, V>)> {
+  proved require @watches.is_listed_by(keys) and not @state.inputs.has_changes
+
+  claim identical(self, Engine { ..old self, watches: @watches })
+  claim @watches.has_same_keys(old @watches)
+  claim @has_listed_answers(old @watches, result)
+
+  var changes = List<(K, Answer<K, V>)>()
+  for at, key in keys {
+    invariant identical(self, Engine { ..old self, watches: @watches })
+    invariant @watches.has_same_keys(old @watches)
+    invariant every done in 0..at { @has_shown_answer(old @watches, changes, keys[done]) }
+    invariant every left in at..keys.size {
+      identical(@watches.shown(keys[left]), (old @watches).shown(keys[left]))
+        and every change in changes {
+          change.0 != keys[left] and not @watches.is_before(keys[left], change.0)
+        }
+    }
+
+    invariant @are_new_answers(old @watches, changes)
+
+    // A proof can't follow an evaluation function, so it doesn't know that later runs left this
+    // alone.
+    if @state.memos.find(key) is not some(id) or not @state.is_current(id) {
+      panic("a query stays up to date until its round ends")
+    }
+
     answer = @state.memos.at(id).outcome else panic("a query that's up to date has an outcome")
-    if @watches.show(key, answer) { changes.answers.push((key, answer)) }
+    if @watches.show(key, answer) { changes.push((key, answer)) }
   }
 
-  changes.diagnostics = @view.show(@state.memos, @state.memos.reached_from(@watches.keys()))
-  @is_refreshed = true
   changes
 }
 
@@ -293,6 +340,7 @@ pub fn Engine.discard_unused(edit self, rounds: Int = 1) {
   claim never panics
 
   claim every key: K { @input(key) == (old self).input(key) }
+  claim identical(self, Engine { ..old self, state: @state })
 
   // It keeps just the queries that were needed in those rounds or that the watched keys reach, each
   // with its answer, its diagnostics and the keys that it read.
@@ -373,11 +421,15 @@ fn Engine.request(edit self, key: K, take evaluate: Evaluate<K, V, D>) -> QueryI
     @state.has_run_nothing(old @state)
   }
 
+  claim @has_kept_refresh(old self, (old self).refreshed_by() == some(old evaluate))
+
   @begin_request(evaluate)
   @update(key)
 }
 
 fn Engine.begin_request(edit self, take evaluate: Evaluate<K, V, D>) {
+  claim @is_refreshed == ((old self).refreshed_by() == some(old evaluate))
+
   is_as_before = @state.begin_request(evaluate)
   if not is_as_before { @is_refreshed = false }
 }
@@ -478,6 +530,7 @@ fn State.begin_request(edit self, take evaluate: Evaluate<K, V, D>) -> Bool {
   }
 
   claim @evaluate is some(kept) and (identical(kept.value, evaluate) or kept.value == evaluate)
+  claim result == ((old self).requested_by() == some(old evaluate))
   claim @stack.is_empty() and @runs.is_empty()
   claim @inputs.round == old @inputs.round + Int(old @inputs.has_changes)
     and not @inputs.has_changes

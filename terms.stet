@@ -180,3 +180,61 @@ spec fn State.has_stopped_only(self, before: State<K, V, D>, from: Int, to: Int)
 spec fn Engine.is_in_view(self, key: K) -> Bool {
   @state.memos.find(key) is some(id) and @state.memos.is_reached(@watches.keys(), id)
 }
+
+// The latest request's function, unless an input has changed since.
+spec fn State.requested_by(self) -> Evaluate<K, V, D>? {
+  if @inputs.has_changes { none } else { (try @evaluate).value }
+}
+
+// The previous refresh's function, unless the inputs, the watches or the function have been touched
+// since.
+spec fn Engine.refreshed_by(self) -> Evaluate<K, V, D>? {
+  if @is_refreshed { @state.requested_by() } else { none }
+}
+
+// An ordinary request has left the watches and the previous refresh alone. If it found a new input
+// or function, the next refresh will know.
+spec fn Engine.has_kept_refresh(self, before: Engine<K, V, D>, is_untouched: Bool) -> Bool {
+  identical(self, Engine { ..before, state: @state, is_refreshed: is_untouched })
+}
+
+spec fn State.outcome(self, key: K) -> Answer<K, V>? { (try @memos.get(key)).outcome }
+
+// The key is up to date and showing its answer. Unless it was showing that before, it's listed.
+spec fn Engine.has_shown_answer(
+  self,
+  before: Watches<K, Answer<K, V>>,
+  listed: [(K, Answer<K, V>)],
+  key: K,
+) -> Bool {
+  @state.has_answered(key)
+    and @watches.shown(key) == @state.outcome(key)
+    and (before.shown(key) == @state.outcome(key) or any entry in listed { entry.0 == key })
+}
+
+// Each is a watched key with its answer, which it wasn't showing. They're in order, and each is
+// listed once.
+spec fn Engine.are_new_answers(
+  self,
+  before: Watches<K, Answer<K, V>>,
+  listed: [(K, Answer<K, V>)],
+) -> Bool {
+  every later, entry in listed {
+    @watches.has(entry.0)
+      and identical(some(entry.1), @state.outcome(entry.0))
+      and before.shown(entry.0) != some(entry.1)
+      and every earlier in 0..later {
+        listed[earlier].0 != entry.0 and not @watches.is_before(entry.0, listed[earlier].0)
+      }
+  }
+}
+
+spec fn Engine.has_listed_answers(
+  self,
+  before: Watches<K, Answer<K, V>>,
+  listed: [(K, Answer<K, V>)],
+) -> Bool {
+  @are_new_answers(before, listed) and every key: K {
+    not @watches.has(key) or @has_shown_answer(before, listed, key)
+  }
+}

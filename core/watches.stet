@@ -27,11 +27,22 @@ pub spec fn Watches.is_before(self, first: K, second: K) -> Bool {
     and earlier.rank < later.rank
 }
 
+// These are the watched keys, each once, in order.
+pub spec fn Watches.is_listed_by(self, keys: [K]) -> Bool {
+  (every key: K { keys.has(key) == @has(key) }) and every later, key in keys {
+    every earlier in 0..later { keys[earlier] != key and not @is_before(key, keys[earlier]) }
+  }
+}
+
 // Every other key is as it was: watched or not, in the same order, and showing the same answer.
 pub spec fn Watches.differs_only_in(self, before: Watches<K, A>, key: K) -> Bool {
   every other: K {
     other == key or identical(@table.get(other), before.table.get(other))
   }
+}
+
+pub spec fn Watches.has_same_keys(self, before: Watches<K, A>) -> Bool {
+  every key: K { @table.get(key)?.rank == before.table.get(key)?.rank }
 }
 
 // The key is new and last, and no other has been touched.
@@ -64,12 +75,7 @@ pub fn Watches.remove(edit self, key: K) -> Bool {
 // Returns the keys in the order that they were watched.
 pub fn Watches.keys(self) -> List<K> {
   claim never panics
-  claim every key: K { result.has(key) == @has(key) }
-  claim every later, key in result {
-    every earlier in 0..later {
-      result[earlier] != key and not @is_before(key, result[earlier])
-    }
-  }
+  claim @is_listed_by(result)
 
   var positions = List.filled_by(@table.size, position => position)
   positions.sort_by_int(position => @table.value_at(position).rank)
@@ -83,7 +89,7 @@ pub fn Watches.keys(self) -> List<K> {
 pub fn Watches.show(edit self, key: K, answer: A) -> Bool {
   claim result == ((old self).shown(key) != some(answer))
   claim if result { identical(@shown(key), some(answer)) } else { identical(self, old self) }
-  claim @differs_only_in(old self, key)
+  claim @differs_only_in(old self, key) and @has_same_keys(old self)
 
   edit watch = @table[key]
   if watch.shown is some(shown) and shown == answer { return false }
