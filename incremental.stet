@@ -276,6 +276,8 @@ pub fn Engine.refresh<K, V, D: Equal + Copy + Owned>(
       and identical(self, Engine { ..old self, state: @state })
   } else {
     @has_listed_answers(old @watches, result.answers)
+      and @shows_diagnostics()
+      and @view.has_listed(old @view, result.diagnostics)
   }
 
   @begin_request(evaluate)
@@ -286,6 +288,17 @@ pub fn Engine.refresh<K, V, D: Equal + Copy + Owned>(
   answers = @show_answers(keys)
   diagnostics = @view.show(@state.memos, @state.memos.reached_from(keys))
   @is_refreshed = true
+
+  // Showing answers changed no key, so that walk was of the view.
+  prove every key: K { @watches.keys().has(key) == keys.has(key) }
+  prove every ids: Set<QueryId> {
+    @state.memos.covers(@watches.keys(), ids) == @state.memos.covers(keys, ids)
+  }
+
+  prove every id: QueryId {
+    @state.memos.is_reached(@watches.keys(), id) == @state.memos.is_reached(keys, id)
+  }
+
   Changes { answers, diagnostics }
 }
 

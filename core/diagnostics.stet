@@ -127,7 +127,14 @@ pub fn Memos.diagnostics(self, root: QueryId) -> List<D> {
   found
 }
 
+// The diagnostics among a memo's steps, in order.
+pub spec fn Memo.reports(self) -> [D] {
+  @steps.flat_map(step => if step is :report(kept) { [kept.value] } else { [] })
+}
+
 // Returns what a query reported itself, in order.
 pub fn Memo.own_diagnostics(self) -> List<D> {
+  claim identical(result[..], @reports())
+
   @steps.filter_map(step => if step is :report(diagnostic) { copy diagnostic.value } else { none })
 }

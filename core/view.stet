@@ -6,8 +6,53 @@ pub type View<K: Key + Copy + Owned, D: Copy + Owned> {
   // Each query's own list at the previous refresh, in that view's order. Empty ones are left out.
   lists: Map<K, List<D>> = Map(),
 }
+  claim every _, list in @lists { not list.is_empty() }
 
 pub fn View.new() -> View<K, D> { View {} }
+
+pub spec fn View.shown(self, key: K) -> [D] { @lists.get(key) else [] }
+
+// These queries are showing their own diagnostics, and no other is showing any.
+pub spec fn View.shows<K, D, V: Equal + Copy + Owned>(
+  self,
+  memos: Memos<K, V, D>,
+  in_view: Set<QueryId>,
+) -> Bool {
+  every key: K {
+    if memos.find(key) is some(id) and in_view.has(id) {
+      identical(@shown(key), memos.at(id).reports())
+    } else {
+      @shown(key).is_empty()
+    }
+  }
+}
+
+spec fn is_listed<K: Key + Copy + Owned, D: Owned>(listed: [(K, List<D>)], key: K) -> Bool {
+  any entry in listed { entry.0 == key }
+}
+
+// Each is a query with all that it's now showing, which it wasn't before. None is listed twice.
+spec fn View.are_new_lists<K, D: Equal + Copy + Owned>(
+  self,
+  before: View<K, D>,
+  listed: [(K, List<D>)],
+) -> Bool {
+  every later, entry in listed {
+    identical(entry.1[..], @shown(entry.0))
+      and before.shown(entry.0) != @shown(entry.0)
+      and every earlier in 0..later { listed[earlier].0 != entry.0 }
+  }
+}
+
+// Just the queries whose lists differ are listed.
+pub spec fn View.has_listed<K, D: Equal + Copy + Owned>(
+  self,
+  before: View<K, D>,
+  listed: [(K, List<D>)],
+) -> Bool {
+  @are_new_lists(before, listed)
+    and every key: K { before.shown(key) == @shown(key) or is_listed(listed, key) }
+}
 
 // Shows the diagnostics of these queries and no others, and returns each list that differs.
 pub fn View.show<K, D: Equal + Copy + Owned, V: Equal + Copy + Owned>(
@@ -15,9 +60,22 @@ pub fn View.show<K, D: Equal + Copy + Owned, V: Equal + Copy + Owned>(
   memos: Memos<K, V, D>,
   in_view: Set<QueryId>,
 ) -> List<(K, List<D>)> {
+  claim @shows(memos, in_view) and @has_listed(old self, result)
+
   before = replace(edit @lists, Map())
   var changes = List<(K, List<D>)>()
   for id in in_view {
+    invariant @are_new_lists(old self, changes)
+    invariant every _, list in @lists { not list.is_empty() }
+    invariant every key: K {
+      if memos.find(key) is some(done) and in_view.has(done) and not _rest.has(done) {
+        identical(@shown(key), memos.at(done).reports())
+          and ((old self).shown(key) == @shown(key) or is_listed(changes, key))
+      } else {
+        not @lists.has(key) and not is_listed(changes, key)
+      }
+    }
+
     key = memos.key(id)
     list = memos.at(id).own_diagnostics()
     is_same = if before.get(key) is some(shown) { shown == list } else { list.is_empty() }
@@ -26,6 +84,15 @@ pub fn View.show<K, D: Equal + Copy + Owned, V: Equal + Copy + Owned>(
   }
 
   for key, _ in before {
+    invariant @are_new_lists(old self, changes)
+    invariant every other: K {
+      if _rest.has(other) and not (memos.find(other) is some(id) and in_view.has(id)) {
+        not is_listed(changes, other)
+      } else {
+        (old self).shown(other) == @shown(other) or is_listed(changes, other)
+      }
+    }
+
     if memos.find(key) is not some(id) or not in_view.has(id) { changes.push((key, [])) }
   }
 
