@@ -50,6 +50,19 @@ fn expect_nothing(edit sheet: Sheet) {
   check(sheet.refresh(evaluate) == Changes {} and sheet.last_runs().is_empty(), "changes")
 }
 
+// Closes the chain into a cycle, which every watched cell is on, and then opens it again.
+fn go_through_cycle(edit sheet: Sheet) {
+  for cell in first_watched..=cells { sheet.watch(cell) }
+  sheet.set_input(1, :sum(cells, 1))
+  changes = sheet.refresh(evaluate)
+  check(changes.answers.size == cells - first_watched + 1, "number of cycles")
+  check(changes.answers.all(((_, answer)) => answer is :failure(_)), "answers on a cycle")
+  check(changes.diagnostics.is_empty(), "diagnostics on a cycle")
+  expect_nothing(edit sheet)
+  sheet.remove_input(1)
+  expect_every_answer(edit sheet, 0, ["empty"])
+}
+
 fn main() {
   start = Clock.monotonic()
   var sheet = Sheet.new(max_nesting: 500)
@@ -80,4 +93,5 @@ fn main() {
   timed("stopping", () => for cell in first_watched..=cells { sheet.unwatch(cell) })
   timed("with nothing watched", () => expect_nothing(edit sheet))
   check(Clock.monotonic() - start < 10s, "total time")
+  timed("a cycle through every cell, and mending it", () => go_through_cycle(edit sheet))
 }
