@@ -45,7 +45,9 @@ it with `stet build demo/main.stet -o tmp/checker`.
 | `input(key)` | Returns an input's value, or none. |
 | `query(key, evaluate)` | Returns a query's result, or fails with a `Cycle`. |
 | `diagnostics(key, evaluate)` | The same request, but it returns the diagnostics of the query and of all that it reads. |
-| `discard_unused(rounds = 1)` | Forgets the queries that no request has needed in the last few rounds. |
+| `watch(key)`, `unwatch(key)` | Starts or stops watching a key, and returns whether that made a difference. Nothing runs. |
+| `refresh(evaluate)` | One request for all the watched keys. It returns the answers and diagnostics that have changed. |
+| `discard_unused(rounds = 1)` | Forgets the queries that no request has needed in the last few rounds, apart from what the watched keys last read. |
 | `last_runs()`, `memo_count()` | The keys that the latest request ran, and how many queries are remembered. |
 
 | On a `Reader`, in `evaluate` | What it does |
@@ -66,20 +68,72 @@ it with `stet build demo/main.stet -o tmp/checker`.
   `equals` that compares a float's `bits()`.
 - **Each read copies its value,** so keep a large one in a `Frozen`.
 - **Diagnostics** come in the order that a fresh run would report them, with each query's given
-  once. Collecting them walks all that the query depends on, so for several keys, ask for one query
-  that reads them all.
+  once. Collecting them walks all that the query depends on, so for several keys, watch them.
 - **A cycle** fails every query that's on it, even one that catches the failure. `cycle.keys()`
   lists them in the order that they read each other, from the one that was read or requested. A
   query that's outside the cycle can recover with `catch Cycle(cycle) { … }`, and then also gets the
   diagnostics that were reported before the cycle closed. Listing a cycle's keys or comparing two
   `Cycle`s takes time in proportion to its length, so don't keep a long one in many results.
 - **A round** is all the requests between two input changes. Nothing is discarded until you call
-  `discard_unused`, which never drops an input or what the latest round needed.
+  `discard_unused`, which never drops an input, what the latest round needed, a watched query, or
+  anything that one last read, directly or not.
 - **An engine is plain data,** so a page can keep it in a var, and a copy is independent of it.
 - **A panic in a query** is like any other. A page undoes the event that it's in, and a host in
   another language loses the handle that held the engine. Elsewhere, to outlive one, make the
   request on a copy in `tasks.isolated`, as tests/panics.tests does. That copies all that the engine
   holds, so for an error that you expect, return a value.
+
+### Watching keys
+
+Watch the keys that you're showing, and after an edit, `refresh` tells you just what to redraw. This
+has the same `Key` and `evaluate` as above.
+
+```stet
+fn redraw(edit engine: Engine<Key, Int, Text>) {
+  changes = engine.refresh(evaluate)
+  for (key, answer) in changes.answers {
+    match answer {
+      :value(value) => Console.print("{key} is {value}")
+      :failure(cycle) => Console.print("{key} fails: {cycle}")
+    }
+  }
+
+  for (key, problems) in changes.diagnostics { Console.print("{key} reports {problems}") }
+}
+
+fn main() {
+  var engine = Engine<Key, Int, Text>.new(max_nesting: 500)
+  engine.set_input(:price("tea"), 3)
+  engine.watch(:total)
+  engine.watch(:cost("tea"))
+  redraw(edit engine)
+  // total is 3
+  // cost("tea") is 3
+  // cost("jam") reports ["jam has no price"]
+
+  engine.set_input(:price("jam"), 4)
+  redraw(edit engine)
+  // total is 7
+  // cost("jam") reports []
+
+  redraw(edit engine)  // This prints nothing.
+}
+```
+
+- **`answers`** has each watched key that's new, or whose answer differs from the one that the
+  previous refresh left you with, in watched order. A cycle is an answer, so a refresh never fails.
+  Drop a key's answer yourself when you stop watching it. If you watch it again, it's new, and last.
+- **`diagnostics`** has each query whose own list differs, with the whole list to show in its place.
+  A query is *in view* if a fresh run of the watched keys would start it, even if it then fails.
+  Those come first, in that run's order. Those that have left the view follow with empty lists, in
+  their previous order. Only `refresh` needs diagnostics that can be compared.
+- **Only the two refreshes are compared.** An ordinary request, an undone edit, a discard or a
+  different function in between neither hides a change nor makes one up. A copy of an engine has its
+  own watches and its own previous refresh.
+- **A refresh walks what's in view a few times,** however many keys are watched, and not at all if
+  the inputs, the watches and the function are untouched. With 100,000 watched keys over a chain of
+  a million, the first takes 0.4 s, and one after an unrelated edit takes 150 ms. Each watched
+  answer is compared too, so many keys that stay on one long cycle cost its length each.
 
 ### Long chains
 
@@ -132,8 +186,20 @@ the same answers and diagnostics is only tested.
   report has just those keys, in order from its own. That a remembered cycle's report is still right
   is only tested. Two reports are equal just when all their keys are, in order.
 - **Discarding** changes no input, and never panics. It keeps just the queries that were brought up
-  to date in the last `rounds` rounds, each with its answer, diagnostics and reads. It frees every
-  missing input that none of them read.
+  to date in the last `rounds` rounds, the watched ones, and all that a watched one last read,
+  directly or not, each with its answer, diagnostics and reads. It frees every missing input that
+  none of them read.
+- **Watching** a key, or stopping, says truly whether it made a difference, runs nothing and touches
+  no other key. A new one goes last. No edit, ordinary request or discard changes the watches, or
+  the record of what you're showing.
+- **A refresh's answers.** If anything has been touched, it brings every watched key up to date, and
+  lists just those whose stored answer you aren't showing, each once, in watched order. Which
+  queries it runs is only tested.
+- **A refresh's diagnostics.** It then lists just the queries whose own recorded list differs from
+  what you're showing, each once. A query that the watched keys didn't read, directly or not, counts
+  as having none. The order of the queries is only tested.
+- **An untouched refresh** runs nothing, and returns two empty lists. That what you're showing is
+  still right then is only tested, and so is a refresh's cost.
 
 Most of these rest on the claims below `State` in incremental.stet, whose terms are in terms.stet.
 Nothing proves that a request ends or doesn't panic, or that `max_nesting` bounds the stack.
@@ -144,21 +210,26 @@ The proofs can't follow a call of an evaluation function, so they rely on these 
 panic, and only a bug in the engine can fail one.
 
 - A query that reads or reports, or whose run has just ended, is the one on top of the stack.
-- An answer is only given from a query that's up to date, and no input is set during a request.
+- An answer is only given or listed from a query that's up to date, and no input is set during a
+  request.
 - With no `max_nesting`, no run starts a second time.
 
 ## What's tested
 
-Thousands of random histories of edits, requests and discards, over random programs with and without
-cycles, are compared with a plain model that runs each request from scratch. They check that:
+Thousands of random histories of edits, requests, watches, refreshes and discards, over random
+programs with and without cycles, are compared with a plain model that runs each request from
+scratch. They check that:
 
 - results, diagnostics and cycles equal the fresh run's, with and without `max_nesting`;
 - a query runs only if the request needs it, and it's new or something that it read has changed;
 - with no `max_nesting`, no query starts twice in a round, and with one, none is restarted more
   often than NOTES.md allows;
+- a user who applies each refresh's lists shows what the fresh run gives, the lists are in order and
+  have nothing that's already showing, and a refresh runs just what ordinary requests would;
 - requests leave the inputs alone, and a discard keeps as many queries as it should.
 
 Most of the programs have up to ten queries, and Ints for keys and values. Others have up to 200, or
 use variants that hold text, lists and sets. Some histories change the evaluation function or its
 stored argument midway, and some branch onto a copy of the engine. test/large_sheet.stet takes a
-million rows through the built engine.
+million rows through the built engine, and test/large_view.stet times 100,000 watched keys over a
+million cells.
