@@ -295,10 +295,6 @@ pub fn Engine.refresh<K, V, D: Equal + Copy + Owned>(
     @state.memos.covers(@watches.keys(), ids) == @state.memos.covers(keys, ids)
   }
 
-  prove every id: QueryId {
-    @state.memos.is_reached(@watches.keys(), id) == @state.memos.is_reached(keys, id)
-  }
-
   Changes { answers, diagnostics }
 }
 

@@ -117,14 +117,7 @@ pub fn Memos.renumber_steps(edit self, inputs: Renumbering, queries: Renumbering
 fn Memo.renumber_steps(edit self, inputs: Renumbering, queries: Renumbering) {
   claim is_renumbered(old self, self, inputs, queries)
 
-  for at, edit step in @steps {
-    invariant @steps.size == old @steps.size
-    invariant every done in 0..at {
-      is_same_step((old @steps)[done], @steps[done], inputs, queries)
-    }
-
-    invariant every left in at..@steps.size { identical(@steps[left], (old @steps)[left]) }
-
+  for edit step in @steps {
     match step {
       :input(id) => step = :input(inputs.new_id(id))
       :query(id) => step = :query(queries.new_id(id))

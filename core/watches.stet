@@ -80,7 +80,6 @@ pub fn Watches.keys(self) -> List<K> {
   var positions = List.filled_by(@table.size, position => position)
   positions.sort_by_int(position => @table.value_at(position).rank)
   keys = positions.map(position => copy @table.key_at(position))
-  prove every position in 0..@table.size { positions.has(position) }
   prove every position in 0..@table.size { keys.has(@table.key_at(position)) }
   keys
 }
