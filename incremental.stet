@@ -386,9 +386,23 @@ pub fn Engine.discard_unused(edit self, rounds: Int = 1) {
     }
   }
 
+  spec kept_memos = state.memos
   inputs = state.inputs.discard_missing(state.memos.read_inputs())
   state.memos.renumber_steps(inputs, queries)
   state.runs = state.runs.map(id => queries.new_id(id))
+
+  // An input that was kept for a memo is still read by it, under its new id.
+  prove every id in 0..state.inputs.size() {
+    state.inputs.is_set(id) or kept_memos.reads_input(inputs.old_id(id))
+  }
+
+  prove every id in 0..state.inputs.size() {
+    every reader in 0..state.memos.size() {
+      if kept_memos.at(reader).reads_input(inputs.old_id(id)) {
+        state.memos.at(reader).reads_input(id)
+      }
+    }
+  }
 
   // What's kept has only moved. These steps make the proofs of State's claims much quicker.
   prove every id in 0..before.inputs.size() {
