@@ -1,23 +1,31 @@
 # Notes
 
 ## Open questions about the spec
-None.
+- Should forgetting be an exception to "a query runs at most once between input changes" (SPEC.md,
+  and rule 3)? Its ticket forgets every named query, but one that has run since an input last changed
+  would then run twice. The ticket doesn't name that rule, and each of its cases changes an input
+  first. So the rule is kept: such a query stays, with all that it read, and isn't counted. To free
+  it, change any input and then forget it.
 
 ## Rules that must always hold
 In these, a value that's `==` to another is the same value.
 
-1. I get the answer that a fresh run would give, whatever I changed, asked for or discarded before.
+1. I get the answer that a fresh run would give, whatever I changed, asked for, discarded or forgot
+   before.
 2. I get the diagnostics that a fresh run would give: none lost, none stale and none doubled.
 3. No query runs twice unless I changed an input or the evaluation function in between. If I set
    `max_nesting`, a run may be started again, but only finishes once.
 4. A query runs only if my request needs it, and reruns only if something that it read has changed.
-   A rerun that gives an equal result is no change.
+   A rerun that gives an equal result is no change. One that was discarded or forgotten is new.
 5. A cycle tells me exactly which keys are on it, and the engine goes on working.
 6. An input keeps the value that I gave it until I change it.
 7. If I apply each refresh's lists to what I'm showing, and drop a key's answer when I stop watching
    it, I show exactly what a fresh run of the watched keys gives.
 8. A refresh lists nothing that I'm already showing.
 9. A refresh runs only what ordinary requests for the watched keys would have to.
+10. The number that forgetting returns is exactly how many fewer queries are remembered.
+11. When I forget keys, a query that I didn't name, and that didn't last read one that I named,
+    directly or not, stays remembered just as it was.
 
 ## Other rules
 - A rerun that fails with a cycle always counts as a change to the queries that read it, even if it
@@ -35,7 +43,13 @@ In these, a value that's `==` to another is the same value.
   that have left the view, in their previous order.
 - A discard also keeps each watched query that's remembered, and all that it last read.
 - A refresh walks what's in view a few times at most, and not at all if the inputs, the watches and
-  the function are untouched since the previous one.
+  the function are untouched since the previous one, and no watched query has been forgotten.
 - A request with a different function forgets every answer, so the next refresh runs the watched
   keys again, even if it's given the previous refresh's function. It still lists only what differs.
 - A refresh is a request even if no key is watched, so it can start a round.
+- Forgetting drops each named query that's remembered, and each that last read one, directly or not.
+  It spares only those that have run since an input last changed, and all that they read, directly
+  or not. Being confirmed without a run doesn't spare a query, and nor does reading a spared one.
+- A query that forgetting spared isn't dropped later on that account.
+- Forgetting runs nothing, isn't a request, and changes no input and no watch. The latest runs lose
+  the forgotten keys and keep their order. The next refresh still lists only what differs.
