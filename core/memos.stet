@@ -66,29 +66,19 @@ pub fn Memos.key(self, id: QueryId) -> read K { @table.key_at(id) }
 
 pub fn Memos.at(self, id: QueryId) -> edit Memo<K, V, D> { @table.value_at(id) }
 
-// Drops the memos that were last confirmed in this round or earlier, unless they're spared.
-// Confirming a memo confirms all that it reads. So as long as all that a spared memo reads is
-// spared too, one that's kept never reads one that's dropped.
-pub fn Memos.discard_through(edit self, round: Round, spared: Set<QueryId>) -> Renumbering {
-  claim result.relates(old @table, @table)
-  claim every id in 0..old @table.size {
-    (result.get(id) is not none) == ((old self).at(id).confirmed_in > round or spared.has(id))
-  }
+// Drops the memos whose flag is false. The steps of the others still have the old ids.
+pub fn Memos.keep_only(edit self, is_kept: [Bool]) -> Renumbering {
+  require is_kept.size == @size()
 
+  claim result.relates(old @table, @table)
+  claim every id in 0..old @table.size { (result.get(id) is not none) == is_kept[id] }
   claim every key: K {
     identical(
       @get(key),
-      if (old self).get(key) is some(memo)
-          and (old self).find(key) is some(id)
-          and (memo.confirmed_in > round or spared.has(id)) {
-        some(memo)
-      } else {
-        none
-      },
+      if (old self).find(key) is some(id) and is_kept[id] { (old self).get(key) } else { none },
     )
   }
 
-  is_kept = List.filled_by(@table.size, id => @at(id).confirmed_in > round or spared.has(id))
   renumbering.compact(edit @table, is_kept)
 }
 
