@@ -43,7 +43,8 @@ pub type Engine<K: Key + Copy + Owned, V: Equal + Copy + Owned, D: Copy + Owned>
   view: View<K, D> = View.new(),
   max_nesting: Int?,
 
-  // Whether the latest refresh was of these watches, in this round and with this function.
+  // Whether the latest refresh was of these watches, in this round and with this function, and
+  // their answers are still remembered.
   is_refreshed: Bool = false,
 }
   // No request is ever left half done. Stet undoes or drops a value that a panic was changing.
@@ -74,7 +75,7 @@ type State<K: Key + Copy + Owned, V: Equal + Copy + Owned, D: Copy + Owned> {
   // The queries that are being brought up to date. Each is waiting for the next.
   stack: List<Frame> = [],
 
-  // The runs that the latest request started.
+  // The runs that the latest request started, apart from those of queries since forgotten.
   runs: List<QueryId> = [],
 }
   // These claims hold between any two calls. Their terms are in terms.stet.
@@ -378,10 +379,27 @@ pub fn Engine.discard_unused(edit self, rounds: Int = 1) {
   @state.keep_only(is_kept)
 }
 
+// Forgets these queries, and each that last read one of them, directly or not. It returns how many
+// it forgot, and takes time in proportion to all that the engine holds, plus the number of keys.
+//
+// No query runs twice in a round. So one that has run since an input last changed is spared, with
+// all that it read.
+pub fn Engine.forget(edit self, keys: [K]) -> ignorable Size {
+  dependents = @state.memos.dependents_of(keys)
+  spared = @state.memos.reached_from(@state.keys_run_since_change())
+  is_kept = List.filled_by(@memo_count(), id => not dependents.has(id) or spared.has(id))
+  @state.keep_only(is_kept)
+  if @watches.keys().any(key => @state.memos.find(key) is none) { @is_refreshed = false }
+  is_kept.size - @memo_count()
+}
+
+fn State.keys_run_since_change(self) -> List<K> {
+  if @inputs.has_changes { [] } else { @memos.keys_run_in(@inputs.round) }
+}
+
 // Drops the memos whose flag is false, and the missing inputs that none of the others read.
 fn State.keep_only(edit self, is_kept: [Bool]) {
   proved require @stack.is_empty() and is_kept.size == @memos.size()
-  proved require every id in @runs { is_kept[id] }
 
   // What's kept reads nothing that's dropped.
   proved require every id in 0..@memos.size() {
@@ -425,7 +443,7 @@ fn State.keep_only(edit self, is_kept: [Bool]) {
   spec kept_memos = @memos
   inputs = @inputs.discard_missing(@memos.read_inputs())
   @memos.renumber_steps(inputs, queries)
-  @runs = @runs.map(id => queries.new_id(id))
+  @runs = @runs.filter(id => is_kept[id]).map(id => queries.new_id(id))
 
   // An input that was kept for a memo is still read by it, under its new id.
   prove every id in 0..@inputs.size() {

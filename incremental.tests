@@ -34,3 +34,21 @@ test "a discard frees the inputs that were removed, and the missing ones that no
   engine.set_input(99, 5)
   expect engine.query(99, read_input) == 5
 }
+
+test "forgetting a closed file leaves no trace of it" {
+  var engine = Engine<Int, Int, Int>.new()
+  engine.set_input(7, 1)
+  expect engine.query(7, read_input) == 1
+  engine.remove_input(7)
+  expect engine.forget([7]) == 1
+  expect engine.memo_count() == 0 and engine.state.inputs.size() == 0
+}
+
+test "forgetting what's out of view leaves the next refresh nothing to walk" {
+  var engine = Engine<Int, Int, Int>.new()
+  expect engine.query(7, read_input) == 0
+  engine.set_input(8, 1)
+  engine.watch(8)
+  _ = engine.refresh(read_input)
+  expect engine.forget([7]) == 1 and engine.is_refreshed
+}

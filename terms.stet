@@ -187,7 +187,7 @@ spec fn State.requested_by(self) -> Evaluate<K, V, D>? {
 }
 
 // The previous refresh's function, unless the inputs, the watches or the function have been touched
-// since.
+// since, or a watched query has been forgotten.
 spec fn Engine.refreshed_by(self) -> Evaluate<K, V, D>? {
   if @is_refreshed { @state.requested_by() } else { none }
 }

@@ -231,6 +231,7 @@ fn Reader.run_top(edit self) fails Postponed {
   if @state.top().has_started { @state.top().restarts += 1 }
   @state.top().has_started = true
   @state.memos.at(id).steps.clear()
+  @state.memos.at(id).ran_in = @state.inputs.round
   @state.runs.push(id)
 
   @nesting += 1

@@ -1,6 +1,6 @@
 // What the engine remembers of each query: its answer, and the steps that led to it.
 
-part diagnostics, reach
+part dependents, diagnostics, reach
 
 import ../incremental { Cycle }
 import ./inputs { InputId, Round }
@@ -28,6 +28,9 @@ pub data Memo<K: Key + Copy + Owned, V: Equal + Owned, D: Copy + Owned> {
 
   // The last round in which the answer became different.
   changed_in: Round = 0,
+
+  // The last round in which a run started.
+  ran_in: Round = 0,
 
   // The last round in which the outcome was worked out, by a run or by closing a cycle.
   settled_in: ProofOnly<Round> = proof_only(0),
@@ -65,6 +68,10 @@ pub fn Memos.find_or_add(edit self, key: K) -> QueryId { @table.position_or_inse
 pub fn Memos.key(self, id: QueryId) -> read K { @table.key_at(id) }
 
 pub fn Memos.at(self, id: QueryId) -> edit Memo<K, V, D> { @table.value_at(id) }
+
+pub fn Memos.keys_run_in(self, round: Round) -> List<K> {
+  @table.filter_map((key, memo) => if memo.ran_in == round { copy key } else { none })
+}
 
 // Drops the memos whose flag is false. The steps of the others still have the old ids.
 pub fn Memos.keep_only(edit self, is_kept: [Bool]) -> Renumbering {
