@@ -35,8 +35,11 @@ type World<K: Numbered + Key + Copy + Owned, V: Numbered + Equal + Copy + Owned>
   // The queries that were in view at the previous refresh, in order.
   last_view: List<Int> = [],
 
-  // The queries that requests have reached since an input last changed.
+  // The queries that requests have reached since an input last changed, and that are remembered.
   reached: Set<Int> = Set(),
+
+  // The queries that have run since an input or the code last changed. Forgetting never edits this.
+  ran: Set<Int> = Set(),
 
   // How many rounds of requests there have been, and whether the next request starts another.
   round: Int = 0,
@@ -81,6 +84,7 @@ fn World.change(edit self, key: Int, value: Int?) {
   if is_change {
     @mark_readers(:input(key))
     @reached.clear()
+    @ran.clear()
     @has_edits = true
   }
 }
@@ -103,6 +107,7 @@ fn World.change_code(edit self, edit rng: random.Rng) {
 fn World.forget_answers(edit self) {
   @seen.clear()
   @reached.clear()
+  @ran.clear()
 }
 
 // Returns what a request should give. Code that was changed and then changed back is no change.
@@ -191,10 +196,14 @@ fn World.check_runs(edit self, fresh: FreshRun) {
   if @max_nesting is some(limit) { check_restarts(runs, limit) }
   for key in runs {
     expect fresh.results.has(key)
-    expect not @reached.has(key)
+    expect not @reached.has(key) and not @ran.has(key)
     expect not @seen.has(key) or @seen[key].is_stale
   }
 
+  // What isn't remembered has to be worked out.
+  for key in fresh.started { expect @seen.has(key) or runs.has(key) }
+
+  @ran.extend(runs)
   if @has_edits { @round += 1 }
   @has_edits = false
   for key, result in fresh.results {
@@ -232,6 +241,27 @@ fn World.discard(edit self, rounds: Int) {
   expect @engine.last_runs() == runs
 }
 
+// Whether a query is one of these, or last read one, directly or not.
+fn World.depends_on(self, key: Int, named: [Int]) -> Bool {
+  var needed = Set<Int>()
+  @spare(key, edit needed)
+  named.any(other => needed.has(other))
+}
+
+fn World.forget(edit self, named: [Int]) {
+  var spared = Set<Int>()
+  for key in @ran { @spare(key, edit spared) }
+  forgotten = @seen.keys().filter(key => not spared.has(key) and @depends_on(key, named))
+
+  runs = @engine.last_runs()
+  expect @engine.forget(named.map(key => K.for_number(key))) == forgotten.size
+  expect @engine.last_runs() == runs.filter(key => not forgotten.has(key.number()))
+  for key in forgotten {
+    @seen.swap_remove(key)
+    @reached.swap_remove(key)
+  }
+}
+
 fn World.new(edit rng: random.Rng, scale: Scale, max_nesting: Int?) -> World<K, V> {
   World {
     scale,
@@ -262,6 +292,13 @@ fn World.take_watching_step(edit self, edit rng: random.Rng) {
     else => @take_step(edit rng)
   }
 
+  @check_contents()
+}
+
+// The keys may be none, repeated, or just past the program's last.
+fn World.take_forgetting_step(edit self, edit rng: random.Rng) {
+  count = rng.below(4)
+  @forget(List.filled_by(count, _ => rng.below(@program.size + 1)))
   @check_contents()
 }
 
@@ -356,10 +393,12 @@ fn play_watching<K: Numbered + Key + Copy + Owned, V: Numbered + Equal + Copy + 
   seed: u64,
   scale: Scale,
   max_nesting: Int?,
+  forgets: Bool = false,
 ) {
   var rng = random.new(seed)
   var world = World<K, V>.new(edit rng, scale, max_nesting)
   for _ in 0..150 {
+    if forgets and rng.below(5) == 0 { world.take_forgetting_step(edit rng) }
     if rng.below(30) == 0 { world.change_code(edit rng) }
     if rng.below(30) == 0 {
       var branch = copy_of(world)
@@ -381,4 +420,24 @@ test "histories that watch keys keep the rules" {
 
 test "any history that watches keys keeps the rules" (seed: u64) {
   play_watching<Int, Int>(seed, small, none)
+}
+
+test "histories that forget keys keep the rules" {
+  set_time_limit(120s)
+  max_nesting: Int? = each(none, 1, 2)
+  for seed in 0..300 {
+    play_watching<Int, Int>(u64(seed), small, max_nesting, forgets: true)
+  }
+
+  for seed in 0..50 {
+    play_watching<Name, Value>(u64(seed), small, max_nesting, forgets: true)
+  }
+
+  for seed in 0..30 {
+    play_watching<Int, Int>(u64(seed), large, max_nesting, forgets: true)
+  }
+}
+
+test "any history that forgets keys keeps the rules" (seed: u64) {
+  play_watching<Int, Int>(seed, small, none, forgets: true)
 }
