@@ -1,5 +1,6 @@
 // Watches many cells over a chain of a million, and times each refresh. One that walked the chain
-// for each watched key, or when nothing had been touched, would take minutes.
+// for each watched key, or when nothing had been touched, would take minutes. Then it forgets many
+// cells of such a chain, where the same goes for a walk for each named key.
 import incremental { Changes, Engine, Reader }
 
 const cells = 1_000_000
@@ -63,10 +64,42 @@ fn go_through_cycle(edit sheet: Sheet) {
   expect_every_answer(edit sheet, 0, ["empty"])
 }
 
-fn main() {
-  start = Clock.monotonic()
+fn chain() -> Sheet {
   var sheet = Sheet.new(max_nesting: 500)
   for cell in 2..=cells { sheet.set_input(cell, :sum(cell - 1, 1)) }
+  sheet
+}
+
+fn expect_answer(edit sheet: Sheet, cell: Int, number: Int) {
+  answer = sheet.query(cell, evaluate) catch _ { panic("unexpected cycle") }
+  check(answer == :number(number), "answer")
+}
+
+fn expect_forgotten(edit sheet: Sheet, first: Int, last: Int, count: Int) {
+  keys = List.filled_by(last - first + 1, index => first + index)
+  check(sheet.forget(keys) == count, "number forgotten")
+}
+
+fn forget_many_cells() {
+  start = Clock.monotonic()
+  var sheet = chain()
+  expect_answer(edit sheet, cells, 999_999)
+  sheet.set_input(0, :number(1))
+  timed("forgetting half", () => expect_forgotten(edit sheet, 500_001, 600_000, count: 500_000))
+  expect_answer(edit sheet, 500_000, 499_999)
+  check(sheet.last_runs().is_empty(), "runs")
+  expect_answer(edit sheet, cells, 999_999)
+  check(Clock.monotonic() - start < 10s, "total time")
+
+  timed("forgetting when all are spared", () => expect_forgotten(edit sheet, 1, cells, count: 0))
+  sheet.set_input(0, :number(2))
+  timed("forgetting one", () => expect_forgotten(edit sheet, cells, cells, count: 1))
+  timed("forgetting the rest", () => expect_forgotten(edit sheet, 1, cells, count: cells - 1))
+}
+
+fn watch_many_cells() {
+  start = Clock.monotonic()
+  var sheet = chain()
   timed("watching", () => for cell in first_watched..=cells { sheet.watch(cell) })
   timed("first refresh", () => expect_every_answer(edit sheet, 0, ["empty"]))
   timed("a thousand repeats", () => for _ in 0..1000 { expect_nothing(edit sheet) })
@@ -94,4 +127,9 @@ fn main() {
   timed("with nothing watched", () => expect_nothing(edit sheet))
   check(Clock.monotonic() - start < 10s, "total time")
   timed("a cycle through every cell, and mending it", () => go_through_cycle(edit sheet))
+}
+
+fn main() {
+  watch_many_cells()
+  forget_many_cells()
 }
