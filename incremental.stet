@@ -106,6 +106,8 @@ type State<K: Key + Copy + Owned, V: Equal + Copy + Owned, D: Copy + Owned> {
     @memos.has(id)
       and (@memos.at(id).confirmed_in == @inputs.round or @memos.at(id).stack_position is not none)
   }
+  // Each of those queries is known to have run in this round.
+  claim every id in @runs { @memos.has(id) and @memos.at(id).ran_in == @inputs.round }
   // Whatever a memo read is still there.
   claim every id in 0..@memos.size() {
     every step in @memos.at(id).steps { @knows(step) }
@@ -385,6 +387,33 @@ pub fn Engine.discard_unused(edit self, rounds: Int = 1) {
 // No query runs twice in a round. So one that has run since an input last changed is spared, with
 // all that it read.
 pub fn Engine.forget(edit self, keys: [K]) -> ignorable Size {
+  claim result == (old self).memo_count() - @memo_count()
+
+  // It forgets just those queries, and each of the others has its answer, its diagnostics and the
+  // keys that it read.
+  claim every key: K {
+    if old @state.memos.get(key) is some(memo) and not (old @state).should_forget(keys, key) {
+      @state.memos.get(key) is some(kept) and is_same_memo(old @state, memo, @state, kept)
+    } else {
+      @state.memos.get(key) is none
+    }
+  }
+
+  // It never makes a query run twice in a round.
+  claim every key: K {
+    if (old @state).has_run_since_change(key) { @state.has_run_since_change(key) }
+  }
+
+  claim @state.has_kept_runs(old @state)
+
+  // It isn't an edit or a request, and it leaves the watches and what the user is showing.
+  claim every key: K { @input(key) == (old self).input(key) }
+  claim @state.is_in_same_round(old @state)
+  claim identical(self, Engine { ..old self, state: @state, is_refreshed: @is_refreshed })
+  claim @is_refreshed
+    == (old @is_refreshed
+      and every key: K { not @watches.has(key) or @state.memos.get(key) is not none })
+
   dependents = @state.memos.dependents_of(keys)
   spared = @state.memos.reached_from(@state.keys_run_since_change())
   is_kept = List.filled_by(@memo_count(), id => not dependents.has(id) or spared.has(id))
@@ -394,6 +423,9 @@ pub fn Engine.forget(edit self, keys: [K]) -> ignorable Size {
 }
 
 fn State.keys_run_since_change(self) -> List<K> {
+  claim never panics
+  claim every key: K { result.has(key) == @has_run_since_change(key) }
+
   if @inputs.has_changes { [] } else { @memos.keys_run_in(@inputs.round) }
 }
 
@@ -411,7 +443,8 @@ fn State.keep_only(edit self, is_kept: [Bool]) {
   }
 
   claim never panics
-  claim @stack.is_empty()
+  claim @stack.is_empty() and @is_in_same_round(old self)
+  claim @has_kept_runs(old self)
   claim every key: K { @inputs.get(key) == (old @inputs).get(key) }
   claim every key: K {
     if (old @memos).find(key) is some(id) and is_kept[id] {
@@ -444,6 +477,7 @@ fn State.keep_only(edit self, is_kept: [Bool]) {
   inputs = @inputs.discard_missing(@memos.read_inputs())
   @memos.renumber_steps(inputs, queries)
   @runs = @runs.filter(id => is_kept[id]).map(id => queries.new_id(id))
+  proof filter_same(before.runs, id => is_kept[id], id => @still_remembers(before, id))
 
   // An input that was kept for a memo is still read by it, under its new id.
   prove every id in 0..@inputs.size() {

@@ -181,6 +181,37 @@ spec fn Engine.is_in_view(self, key: K) -> Bool {
   @state.memos.find(key) is some(id) and @state.memos.is_reached(@watches.keys(), id)
 }
 
+spec fn State.has_run_since_change(self, key: K) -> Bool {
+  not @inputs.has_changes and @memos.get(key) is some(memo) and memo.ran_in == @inputs.round
+}
+
+// The query is named or depends on one that is, and none that has run since an input last changed
+// depends on it.
+spec fn State.should_forget(self, named: [K], key: K) -> Bool {
+  @memos.find(key) is some(id)
+    and @memos.is_dependent(named, id)
+    and not @memos.is_reached(@keys_run_since_change(), id)
+}
+
+// No round has begun or ended, and the function is the same.
+spec fn State.is_in_same_round(self, before: State<K, V, D>) -> Bool {
+  @inputs.round == before.inputs.round
+    and @inputs.has_changes == before.inputs.has_changes
+    and identical(@evaluate, before.evaluate)
+}
+
+spec fn State.still_remembers(self, before: State<K, V, D>, old_id: QueryId) -> Bool {
+  before.memos.has(old_id) and @memos.get(before.memos.key(old_id)) is not none
+}
+
+// The latest runs are the earlier ones whose queries are still remembered, in the same order.
+spec fn State.has_kept_runs(self, before: State<K, V, D>) -> Bool {
+  kept = before.runs.filter(id => @still_remembers(before, id))
+  @runs.size == kept.size and every at, id in @runs {
+    @memos.has(id) and before.memos.has(kept[at]) and @memos.key(id) == before.memos.key(kept[at])
+  }
+}
+
 // The latest request's function, unless an input has changed since.
 spec fn State.requested_by(self) -> Evaluate<K, V, D>? {
   if @inputs.has_changes { none } else { (try @evaluate).value }

@@ -70,6 +70,10 @@ pub fn Memos.key(self, id: QueryId) -> read K { @table.key_at(id) }
 pub fn Memos.at(self, id: QueryId) -> edit Memo<K, V, D> { @table.value_at(id) }
 
 pub fn Memos.keys_run_in(self, round: Round) -> List<K> {
+  claim every key: K {
+    result.has(key) == (@get(key) is some(memo) and memo.ran_in == round)
+  }
+
   @table.filter_map((key, memo) => if memo.ran_in == round { copy key } else { none })
 }
 
