@@ -48,7 +48,8 @@ it with `stet build demo/main.stet -o tmp/checker`.
 | `watch(key)`, `unwatch(key)` | Starts or stops watching a key, and returns whether that made a difference. Nothing runs. |
 | `refresh(evaluate)` | One request for all the watched keys. It returns the answers and diagnostics that have changed. |
 | `discard_unused(rounds = 1)` | Forgets the queries that no request has needed in the last few rounds, apart from what the watched keys last read. |
-| `last_runs()`, `memo_count()` | The keys that the latest request ran, and how many queries are remembered. |
+| `forget(keys)` | Forgets those queries and all that last read them, and returns how many. It spares any that has run since an input last changed, and what that read. |
+| `last_runs()`, `memo_count()` | The keys that the latest request ran, less any since forgotten, and how many queries are remembered. |
 
 | On a `Reader`, in `evaluate` | What it does |
 |-|-|
@@ -77,6 +78,18 @@ it with `stet build demo/main.stet -o tmp/checker`.
 - **A round** is all the requests between two input changes. Nothing is discarded until you call
   `discard_unused`, which never drops an input, what the latest round needed, a watched query, or
   anything that one last read, directly or not.
+- **`forget`** frees the answers and diagnostics of the queries that you name, and of each that last
+  read one, directly or not. What they read stays, and so do the inputs and the watches. Unknown and
+  repeated keys are passed over. It runs nothing, and the next request that needs a forgotten query
+  works it out anew. A call takes about as long as a discard, so give it all the keys at once.
+- **Change an input before you forget.** No query runs twice in a round, so `forget` spares one that
+  has run since an input last changed, and all that it read, directly or not. Those aren't counted.
+  Between a change and the next request, nothing is spared. So to close a file in the demo:
+
+  ```stet
+  checker.remove_input(:source(path))
+  checker.forget([:parse(path)])
+  ```
 - **An engine is plain data,** so a page can keep it in a var, and a copy is independent of it.
 - **A panic in a query** is like any other. A page undoes the event that it's in, and a host in
   another language loses the handle that held the engine. Elsewhere, to outlive one, make the
@@ -127,13 +140,14 @@ fn main() {
   A query is *in view* if a fresh run of the watched keys would start it, even if it then fails.
   Those come first, in that run's order. Those that have left the view follow with empty lists, in
   their previous order. Only `refresh` needs diagnostics that can be compared.
-- **Only the two refreshes are compared.** An ordinary request, an undone edit, a discard or a
-  different function in between neither hides a change nor makes one up. A copy of an engine has its
-  own watches and its own previous refresh.
+- **Only the two refreshes are compared.** An ordinary request, an undone edit, a discard, forgetting
+  or a different function in between neither hides a change nor makes one up. A copy of an engine has
+  its own watches and its own previous refresh.
 - **A refresh walks what's in view a few times,** however many keys are watched, and not at all if
-  the inputs, the watches and the function are untouched. With 100,000 watched keys over a chain of
-  a million, the first takes 0.4 s, and one after an unrelated edit takes 150 ms. Each watched
-  answer is compared too, so many keys that stay on one long cycle cost its length each.
+  the inputs, the watches and the function are untouched and no watched query has been forgotten.
+  With 100,000 watched keys over a chain of a million, the first takes 0.4 s, and one after an
+  unrelated edit takes 150 ms. Each watched answer is compared too, so many keys that stay on one
+  long cycle cost its length each.
 
 ### Long chains
 
@@ -153,7 +167,7 @@ is restarted for each one that it waits for.
 
 On a chain of a million spreadsheet rows, with two queries to a row, the first request takes about a
 second, and confirming it after an unrelated change takes 70 ms. With a discard, memory peaks at
-600 MB.
+650 MB.
 
 ## What's proved
 
@@ -189,6 +203,13 @@ the same answers and diagnostics is only tested.
   to date in the last `rounds` rounds, the watched ones, and all that a watched one last read,
   directly or not, each with its answer, diagnostics and reads. It frees every missing input that
   none of them read.
+- **Forgetting** drops just the named queries and those that last read one, directly or not, apart
+  from those that are marked as run since an input last changed, and all that they read. Each of the
+  others keeps its answer, diagnostics and reads, and the result is how many fewer there are. The
+  latest runs lose just the forgotten keys, and keep their order. It changes no input, no watch and
+  nothing that you're showing, and doesn't end the round. If it drops a watched query, the next
+  refresh counts as touched. Each of the latest runs is marked, but that the mark outlasts the
+  round's other requests is only tested.
 - **Watching** a key, or stopping, says truly whether it made a difference, runs nothing and touches
   no other key. A new one goes last. No edit, ordinary request or discard changes the watches, or
   the record of what you're showing.
@@ -216,8 +237,8 @@ panic, and only a bug in the engine can fail one.
 
 ## What's tested
 
-Thousands of random histories of edits, requests, watches, refreshes and discards, over random
-programs with and without cycles, are compared with a plain model that runs each request from
+Thousands of random histories of edits, requests, watches, refreshes, discards and forgetting, over
+random programs with and without cycles, are compared with a plain model that runs each request from
 scratch. They check that:
 
 - results, diagnostics and cycles equal the fresh run's, with and without `max_nesting`;
@@ -226,10 +247,11 @@ scratch. They check that:
   often than NOTES.md allows;
 - a user who applies each refresh's lists shows what the fresh run gives, the lists are in order and
   have nothing that's already showing, and a refresh runs just what ordinary requests would;
+- forgetting drops as many queries as it should, and each runs when it's next needed;
 - requests leave the inputs alone, and a discard keeps as many queries as it should.
 
 Most of the programs have up to ten queries, and Ints for keys and values. Others have up to 200, or
 use variants that hold text, lists and sets. Some histories change the evaluation function or its
 stored argument midway, and some branch onto a copy of the engine. test/large_sheet.stet takes a
 million rows through the built engine, and test/large_view.stet times 100,000 watched keys over a
-million cells.
+million cells, and then forgetting up to a million keys in one call.
