@@ -2,10 +2,10 @@
 
 ## Open questions about the spec
 - Should forgetting be an exception to "a query runs at most once between input changes" (SPEC.md,
-  and rule 3)? Its ticket forgets every named query, but one that has run since an input last changed
-  would then run twice. The ticket doesn't name that rule, and each of its cases changes an input
-  first. So the rule is kept: such a query stays, with all that it read, and isn't counted. To free
-  it, change any input and then forget it.
+  and rule 3)? Its ticket forgets every named query, but one that has run since an input last
+  changed would then run twice. The ticket doesn't name that rule, and each of its cases changes an
+  input first. So the rule is kept: such a query stays, with all that it read, and isn't counted. To
+  free it, change any input and then forget it.
 
 ## Rules that must always hold
 In these, a value that's `==` to another is the same value.

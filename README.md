@@ -140,9 +140,9 @@ fn main() {
   A query is *in view* if a fresh run of the watched keys would start it, even if it then fails.
   Those come first, in that run's order. Those that have left the view follow with empty lists, in
   their previous order. Only `refresh` needs diagnostics that can be compared.
-- **Only the two refreshes are compared.** An ordinary request, an undone edit, a discard, forgetting
-  or a different function in between neither hides a change nor makes one up. A copy of an engine has
-  its own watches and its own previous refresh.
+- **Only the two refreshes are compared.** An ordinary request, an undone edit, a discard,
+  forgetting or a different function in between neither hides a change nor makes one up. A copy of
+  an engine has its own watches and its own previous refresh.
 - **A refresh walks what's in view a few times,** however many keys are watched, and not at all if
   the inputs, the watches and the function are untouched and no watched query has been forgotten.
   With 100,000 watched keys over a chain of a million, the first takes 0.4 s, and one after an
