@@ -171,56 +171,58 @@ second, and confirming it after an unrelated change takes 70 ms. With a discard,
 
 ## What's proved
 
-The proofs cover every history of calls, of any length and size. They're made for the demo's types
-and evaluation function, or for Int where the demo doesn't make a call, and not for every type. They
-have no model of your evaluation function, so they're about what a run read. That a fresh run gives
-the same answers and diagnostics is only tested.
+The engine keeps a *record* of each query's latest run: when it ran, what it read, its diagnostics
+and its answer. It also records when each input last changed. The proofs are about what the engine
+does with those records. **That the records match what really happened is only tested,** and so is
+the promise that you get a fresh run's answers and diagnostics.
 
-- **Inputs.** Setting or removing an input changes that input and no other, and says truly whether
+The proofs cover every history of calls, of any length and size. They're made for the demo's types
+and evaluation function, or for Int where the demo doesn't make a call, and not for every type.
+
+- **Inputs.** Setting or removing an input changes its value and no other's, and says truly whether
   it differed. A query that reads an input gets its present value. That requests leave the inputs
   alone is only tested.
-- **Reads are recorded.** Each input that a run reads, and each diagnostic that it reports, is added
-  to its record. So is each query, by the step that `Reader.query` begins with. That a run's result
-  is the one that's stored, and that its readers are given, is only tested.
-- **No stale answer.** A request gives the answer that's stored for its key. Nothing that this
-  depends on, directly or not, has changed since the query that read it last ran, or was last found
-  on a cycle.
-- **One run to a round.** Asking again for a query that's up to date, with the same function, runs
-  nothing and forgets nothing. No edit forgets an answer, and one that's no change doesn't end the
-  round. Within a request, a query that's up to date isn't run when another reads it. That a request
-  which has work to do keeps the other answers is only tested.
+- **Reads are recorded.** Reading an input, or reporting a diagnostic, adds it to the running
+  query's record. That each read of another query is recorded, and gives that query's answer, is
+  only tested.
+- **No stale answer.** A request gives the answer that's recorded for its key. By the records,
+  nothing that this depends on, directly or not, has changed since the query that read it last ran,
+  or was last found on a cycle. That the key is up to date is checked on every call.
+- **No query runs twice in a round.** It's proved that a query isn't run while it's up to date, and
+  that asking for it again, with the same function, runs nothing and forgets nothing. No edit
+  forgets an answer, and one that's no change doesn't end the round. That a query stays up to date
+  while others run is only tested.
 - **Early cutoff.** A run starts only if the query has no answer yet, its last run was stopped, or
-  something that it read has changed. Storing a result counts as a change just when it isn't a value
-  that's equal to the last. That no query runs which the request doesn't need is only tested.
+  something that it read is recorded as changed. Replacing a result with an equal one isn't recorded
+  as a change. That a rerun with an equal result really leaves its readers alone is only tested, as
+  is that a request runs only what it needs.
 - **Diagnostics.** A request returns those that are recorded for its query and for all that it
   depends on, each once, and no others. Each query's own are in order. How those of different
   queries are interleaved is only tested.
-- **Cycles.** When a cycle closes, each query on it is reading the next, and each fails, even if it
-  catches the failure. Closing it touches no other query. If a run helped to close it, each member's
-  report has just those keys, in order from its own. That a remembered cycle's report is still right
-  is only tested. Two reports are equal just when all their keys are, in order.
-- **Discarding** changes no input, and never panics. It keeps just the queries that were brought up
-  to date in the last `rounds` rounds, the watched ones, and all that a watched one last read,
-  directly or not, each with its answer, diagnostics and reads. It frees every missing input that
-  none of them read.
-- **Forgetting** drops just the named queries and those that last read one, directly or not, apart
-  from those that are marked as run since an input last changed, and all that they read. Each of the
-  others keeps its answer, diagnostics and reads, and the result is how many fewer there are. The
-  latest runs lose just the forgotten keys, and keep their order. It changes no input, no watch and
-  nothing that you're showing, and doesn't end the round. If it drops a watched query, the next
-  refresh counts as touched. Each of the latest runs is marked, but that the mark outlasts the
-  round's other requests is only tested.
+- **Cycles.** When a cycle is found, each query on it is reading the next, and each fails, even if
+  it catches the failure. Finding it changes no other query. If one of them was running, each one's
+  `Cycle` has just those keys, in order from its own. If all were only being confirmed, the keys are
+  only tested. Two `Cycle`s are equal just when all their keys are, in order.
+- **Discarding** keeps just the queries that were brought up to date in the last `rounds` rounds,
+  the watched ones, and all that a watched one last read, directly or not. Their records are
+  unchanged, and so are the inputs. A missing input takes up no room afterward, unless one of those
+  queries read it. A discard panics only if `rounds` is less than 1.
+- **Forgetting** drops just the named queries and those that last read one, directly or not, except
+  that it spares any that's recorded as run since an input last changed, and all that those read. It
+  returns how many fewer there are, and the other records are unchanged. The latest runs lose just
+  the forgotten keys, and keep their order. It changes no input, no watch and nothing that you're
+  showing, and doesn't end the round.
 - **Watching** a key, or stopping, says truly whether it made a difference, runs nothing and touches
   no other key. A new one goes last. No edit, ordinary request or discard changes the watches, or
-  the record of what you're showing.
-- **A refresh's answers.** If anything has been touched, it brings every watched key up to date, and
-  lists just those whose stored answer you aren't showing, each once, in watched order. Which
-  queries it runs is only tested.
-- **A refresh's diagnostics.** It then lists just the queries whose own recorded list differs from
-  what you're showing, each once. A query that the watched keys didn't read, directly or not, counts
-  as having none. The order of the queries is only tested.
-- **An untouched refresh** runs nothing, and returns two empty lists. That what you're showing is
-  still right then is only tested, and so is a refresh's cost.
+  what the next refresh compares with.
+- **A refresh is skipped** if the inputs, the watches and the function are untouched since the
+  previous one, and no watched query has been forgotten. It then runs nothing, and returns two empty
+  lists. That what you're showing is still right is only tested.
+- **Any other refresh** lists just the watched keys whose recorded answer you aren't showing, each
+  once, in watched order. That each is up to date is checked on every call. It also lists just the
+  queries whose own recorded diagnostics differ from what you're showing, each once. A query counts
+  as having none unless it's watched, or a watched one read it, directly or not. The order of that
+  second list, which queries a refresh runs, and its cost are only tested.
 
 Most of these rest on the claims below `State` in incremental.stet, whose terms are in terms.stet.
 Nothing proves that a request ends or doesn't panic, or that `max_nesting` bounds the stack.
