@@ -1,0 +1,37 @@
+// Times how long the engine takes to find that something large hasn't changed. Each case would take
+// minutes if that were compared part by part for every query.
+import incremental { Engine, Reader }
+
+fn check(holds: Bool, what: Str) {
+  if not holds { panic("wrong {what}") }
+}
+
+fn timed<E>(title: Str, work: fn() fails E) {
+  start = Clock.monotonic()
+  work() catch _ { panic("unexpected cycle") }
+  time = Clock.monotonic() - start
+  Console.print("{title}: {time.ms()} ms")
+  check(time < 10s, "time")
+}
+
+data Module { imports: List<Frozen<Module>> = [], number: Int }
+
+// Each module reads the manifest, which is input 0, and holds the one before.
+// allow(may-not-terminate): the chain ends at module 1.
+fn load(edit reader: Reader<Int, Frozen<Module>, Text>, number: Int) -> Frozen<Module> {
+  _ = reader.input(0)
+  Frozen.of(Module { imports: if number > 1 { [reader.query(number - 1)] } else { [] }, number })
+}
+
+fn edit_manifest_of_chain() {
+  var project = Engine<Int, Frozen<Module>, Text>.new(max_nesting: 500)
+  for version in 1..=2 {
+    project.set_input(0, Frozen.of(Module { number: version }))
+    module = project.query(200_000, load)
+    check(module.number == 200_000 and module.imports.map(it => it.number) == [199_999], "module")
+  }
+}
+
+fn main() {
+  timed("a harmless edit to a chain of modules", () => edit_manifest_of_chain())
+}
