@@ -157,15 +157,17 @@ pub spec fn is_same_step<D: Owned>(
 pub fn Memo.settle(edit self, take outcome: Outcome<K, V>, round: Round) {
   claim identical(self, Memo {
     ..old self,
-    outcome: some(old outcome),
+    outcome: @outcome,
     changed_in: @changed_in,
     settled_in: proof_only(round),
   })
 
-  // A reader is told of every answer that isn't the value that it may have been given.
+  // A reader is told of every answer that isn't the value that it may have been given. Until then,
+  // the memo has that very value, and not an equal one.
   claim match (old @outcome, old outcome) {
-    (some(:value(last)), :value(value)) if last == value => @changed_in == old @changed_in
-    else => @changed_in == round
+    (some(:value(last)), :value(value)) if last == value =>
+      @changed_in == old @changed_in and identical(@outcome, old @outcome)
+    else => @changed_in == round and identical(@outcome, some(old outcome))
   }
 
   is_same = @outcome is some(:value(last)) and outcome is :value(value) and value == last

@@ -32,6 +32,26 @@ fn edit_manifest_of_chain() {
   }
 }
 
+type Names = Frozen<List<Text>>
+
+fn names(count: Int) -> Names { Frozen.of(List.filled_by(count, index => "name {index}")) }
+
+// Each query reads the manifest too, and its whole result is input 1.
+fn pass_on(edit reader: Reader<Int, Names, Text>, _key: Int) -> Names {
+  _ = reader.input(0)
+  reader.input(1) else panic("the names are set first")
+}
+
+fn edit_manifest_of_one_result() {
+  var engine = Engine<Int, Names, Text>.new(max_nesting: 500)
+  engine.set_input(1, names(200_000))
+  for version in 1..=2 {
+    engine.set_input(0, names(version))
+    for key in 1..=100_000 { check(engine.query(key, pass_on).size == 200_000, "names") }
+  }
+}
+
 fn main() {
   timed("a harmless edit to a chain of modules", () => edit_manifest_of_chain())
+  timed("a harmless edit to queries that give one value", () => edit_manifest_of_one_result())
 }

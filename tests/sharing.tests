@@ -1,6 +1,7 @@
 // Results that hold each other. Comparing two part by part would take 2^n steps or so, which makes
 // a test here run out of time.
 import incremental { Engine, Reader }
+import random
 
 data Module { imports: List<Frozen<Module>> = [], number: Int }
 
@@ -25,5 +26,42 @@ test "an edit that changes no result is quick, though results share parts" {
     module = project.query(50, load)
     expect module.number == 50 and module.imports.map(it => it.number) == [48, 49]
     expect project.last_runs().sorted() == List.filled_by(50, index => index + 1)
+  }
+}
+
+// Which inputs a module reads and ignores, and which other modules it holds.
+data Source { ignored: List<Int>, imports: List<Int> }
+
+fn load_source(
+  edit reader: Reader<Int, Frozen<Module>, Text>,
+  key: Int,
+  sources: List<Source>,
+) -> Frozen<Module> {
+  for input in sources[key].ignored { _ = reader.input(input) }
+  imports = sources[key].imports.map(other => reader.query(other))
+  Frozen.of(Module { imports, number: reader.input(key)?.number else key })
+}
+
+// The inputs that are ignored are -1, -2 and -3.
+fn random_sources(edit rng: random.Rng) -> List<Source> {
+  List.filled_by(60, key => {
+    ignored = [-1, -2, -3].filter(_ => rng.below(3) > 0)
+    count = if key == 0 { 0 } else { 2 + rng.below(3) }
+    Source { ignored, imports: List.filled_by(count, _ => max(0, key - 1 - rng.below(3))) }
+  })
+}
+
+test "no edit to any project makes a request compare the parts that results share" (seed: u64) {
+  var rng = random.new(seed), project = Project.new(max_nesting: 2 + rng.below(100))
+  sources = random_sources(edit rng)
+  for version in 100..120 {
+    edited = if rng.below(4) == 0 { rng.below(sources.size) } else { -1 - rng.below(3) }
+    project.set_input(edited, numbered(version))
+    if rng.below(8) == 0 { project.forget([rng.below(sources.size)]) }
+    if rng.below(8) == 0 { project.discard_unused() }
+
+    key = rng.below(sources.size)
+    number = project.query(key, load_source(_, _, sources)).number
+    expect number == (project.input(key)?.number else key)
   }
 }
