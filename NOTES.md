@@ -28,6 +28,8 @@ In these, a value that's `==` to another is the same value.
     directly or not, stays remembered just as it was.
 
 ## Other rules
+- Where a rerun's result equals the old one, I may be given either. Finding that they're equal
+  costs nothing for the `Frozen` parts that they share, within the limits that README.md gives.
 - A rerun that fails with a cycle always counts as a change to the queries that read it, even if it
   failed the same way before. A refresh still lists the cycle only if its keys differ.
 - Under a `max_nesting` of m, a query is restarted k times only if its request runs at least

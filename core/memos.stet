@@ -153,6 +153,9 @@ pub spec fn is_same_step<D: Owned>(
 }
 
 // Stores what a run gave. An equal value is no change, which spares the queries that read it.
+// The old value stays, since their results may hold it, and a rerun of one of those is only quick
+// to compare if it holds the very same parts.
+//
 // Failures aren't compared, since each comparison could walk a whole cycle.
 pub fn Memo.settle(edit self, take outcome: Outcome<K, V>, round: Round) {
   claim identical(self, Memo {
@@ -170,8 +173,12 @@ pub fn Memo.settle(edit self, take outcome: Outcome<K, V>, round: Round) {
     else => @changed_in == round and identical(@outcome, some(old outcome))
   }
 
-  is_same = @outcome is some(:value(last)) and outcome is :value(value) and value == last
-  if not is_same { @changed_in = round }
-  @outcome = outcome
+  // This compares whole outcomes, since `==` only skips a shared Frozen that's inside something.
+  is_same = outcome is :value(_) and @outcome is some(last) and last == outcome
+  if not is_same {
+    @outcome = outcome
+    @changed_in = round
+  }
+
   @settled_in = proof_only(round)
 }
