@@ -46,6 +46,8 @@ In these, a value that's `==` to another is the same value.
 - A discard also keeps each watched query that's remembered, and all that it last read.
 - A refresh walks what's in view a few times at most, and not at all if the inputs, the watches and
   the function are untouched since the previous one, and no watched query has been forgotten.
+- A refresh doesn't cost a cycle's length for each watched key that fails with it, whether the cycle
+  stayed, was found again or changed.
 - A request with a different function forgets every answer, so the next refresh runs the watched
   keys again, even if it's given the previous refresh's function. It still lists only what differs.
 - A refresh is a request even if no key is watched, so it can start a round.

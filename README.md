@@ -73,8 +73,9 @@ it with `stet build demo/main.stet -o tmp/checker`.
 - **A cycle** fails every query that's on it, even one that catches the failure. `cycle.keys()`
   lists them in the order that they read each other, from the one that was read or requested. A
   query that's outside the cycle can recover with `catch Cycle(cycle) { … }`, and then also gets the
-  diagnostics that were reported before the cycle closed. Listing a cycle's keys or comparing two
-  `Cycle`s takes time in proportion to its length, so don't keep a long one in many results.
+  diagnostics that were reported before the cycle closed. Listing a cycle's keys takes time in
+  proportion to its length. So may comparing a `Cycle` with one from before the cycle changed or was
+  forgotten, so don't keep a long one in many results or diagnostics.
 - **A round** is all the requests between two input changes. Nothing is discarded until you call
   `discard_unused`, which never drops an input, what the latest round needed, a watched query, or
   anything that one last read, directly or not.
@@ -146,8 +147,8 @@ fn main() {
 - **A refresh walks what's in view a few times,** however many keys are watched, and not at all if
   the inputs, the watches and the function are untouched and no watched query has been forgotten.
   With 100,000 watched keys over a chain of a million, the first takes 0.4 s, and one after an
-  unrelated edit takes 150 ms. Each watched answer is compared too, so many keys that stay on one
-  long cycle cost its length each.
+  unrelated edit takes 150 ms. A cycle that was found again or has changed is walked a few times
+  too, however many of the watched keys fail with it.
 
 ### Long chains
 

@@ -309,7 +309,7 @@ fn Engine.show_answers(edit self, keys: [K]) -> List<(K, Answer<K, V>)> {
   claim @watches.has_same_keys(old @watches)
   claim @has_listed_answers(old @watches, result)
 
-  var changes = List<(K, Answer<K, V>)>()
+  var changes = List<(K, Answer<K, V>)>(), comparer = Comparer<K> {}
   for at, key in keys {
     invariant identical(self, Engine { ..old self, watches: @watches })
     invariant @watches.has_same_keys(old @watches)
@@ -330,10 +330,27 @@ fn Engine.show_answers(edit self, keys: [K]) -> List<(K, Answer<K, V>)> {
     }
 
     answer = @state.memos.at(id).outcome else panic("a query that's up to date has an outcome")
-    if @watches.show(key, answer) { changes.push((key, answer)) }
+    if @watches.show(key, answer) is not some(shown)
+        or not is_same_answer(edit comparer, shown, answer) {
+      changes.push((key, answer))
+    }
   }
 
   changes
+}
+
+fn is_same_answer<K: Key + Copy + Owned, V: Equal + Owned>(
+  edit comparer: Comparer<K>,
+  shown: Answer<K, V>,
+  answer: Answer<K, V>,
+) -> Bool {
+  claim result == (shown == answer)
+
+  if shown is :failure(left) and answer is :failure(right) {
+    comparer.are_equal(left, right)
+  } else {
+    shown == answer
+  }
 }
 
 // Returns the keys that the latest request had to run, in the order that they started.

@@ -16,6 +16,37 @@ test "reports that only begin alike aren't equal" {
   expect (cycle_reports(rings[left])[0] == cycle_reports(rings[right])[0]) == (left == right)
 }
 
+// Many of these begin with the same key, so that a comparer looks them up by the same label.
+const small_rings: List<List<Int>> = [
+  [7],
+  [7, 8],
+  [8, 7],
+  [7, 8, 9],
+  [8, 9, 7],
+  [7, 9, 8],
+  [7, 8, 6],
+  [6, 7, 8],
+  [7, 8, 9, 6],
+]
+
+test "a comparer's earlier verdicts don't sway its later ones" {
+  reports = small_rings.flat_map(ring => cycle_reports(ring))
+  var comparer = Comparer<Int> {}
+  for left in reports {
+    for right in reports {
+      expect comparer.are_equal(left, right) == (left.keys() == right.keys())
+    }
+  }
+}
+
+test "a key's last report doesn't show in the new ones" {
+  ring = small_rings[each(0..small_rings.size)]
+  for last in small_rings.flat_map(other => cycle_reports(other)) {
+    expect cycle_reports(ring, last).map(it => it.keys())
+      == cycle_reports(ring).map(it => it.keys())
+  }
+}
+
 fn read_input(edit reader: Reader<Int, Int, Int>, key: Int) -> Int { reader.input(key) else 0 }
 
 test "a discard frees the inputs that were removed, and the missing ones that nothing reads" {

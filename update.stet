@@ -127,7 +127,8 @@ fn State.close_cycle(edit self, position: Int) {
   reports = if is_remembered {
     []
   } else {
-    cycle_reports(@stack[position..].map(frame => copy @memos.key(frame.id)))
+    keys = @stack[position..].map(frame => copy @memos.key(frame.id))
+    cycle_reports(keys, last: @failure(@stack[position].id))
   }
 
   for member in position..@stack.size {
@@ -152,6 +153,10 @@ fn State.close_cycle(edit self, position: Int) {
 }
 
 fn State.has_failed(self, id: QueryId) -> Bool { @memos.at(id).outcome is some(:failure(_)) }
+
+fn State.failure(self, id: QueryId) -> Cycle<K>? {
+  if @memos.at(id).outcome is some(:failure(cycle)) { cycle } else { none }
+}
 
 // Ends the work on a query whose memo has the report of a cycle that it's on.
 fn State.stop_on_cycle(edit self, position: Int) {

@@ -84,14 +84,10 @@ pub fn Watches.keys(self) -> List<K> {
   keys
 }
 
-// Has a watched key show this answer, and returns whether it was showing anything else, or nothing.
-pub fn Watches.show(edit self, key: K, answer: A) -> Bool {
-  claim result == ((old self).shown(key) != some(answer))
-  claim if result { identical(@shown(key), some(answer)) } else { identical(self, old self) }
+// Has a watched key show this answer, and returns what it was showing.
+pub fn Watches.show(edit self, key: K, answer: A) -> A? {
+  claim identical(result, (old self).shown(key)) and identical(@shown(key), some(answer))
   claim @differs_only_in(old self, key) and @has_same_keys(old self)
 
-  edit watch = @table[key]
-  if watch.shown is some(shown) and shown == answer { return false }
-  watch.shown = answer
-  true
+  replace(edit @table[key].shown, answer)
 }
