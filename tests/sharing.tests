@@ -1,6 +1,6 @@
 // Results that hold each other. Comparing two part by part would take 2^n steps or so, which makes
 // a test here run out of time.
-import incremental { Engine, Reader }
+import incremental { Engine, Evaluate, Reader }
 import random
 
 data Module { imports: List<Frozen<Module>> = [], number: Int }
@@ -64,4 +64,66 @@ test "no edit to any project makes a request compare the parts that results shar
     number = project.query(key, load_source(_, _, sources)).number
     expect number == (project.input(key)?.number else key)
   }
+}
+
+// Refreshes, and returns how many queries ran and which keys were listed.
+fn refreshed<V: Equal + Copy + Owned>(
+  edit engine: Engine<Int, V, Text>,
+  take evaluate: Evaluate<Int, V, Text>,
+) -> (Int, List<Int>) {
+  changes = engine.refresh(evaluate)
+  expect changes.diagnostics.is_empty()
+  (engine.last_runs().size, changes.answers.map(pair => pair.0))
+}
+
+// The key of an input that nothing reads.
+const unread = -1
+
+test "a watched module is only listed when it has changed" {
+  var project = Project.new(max_nesting: 500)
+  project.watch(50)
+  expect refreshed(edit project, load) == (50, [50])
+  project.set_input(manifest, numbered(1))
+  expect refreshed(edit project, load) == (50, [])
+  project.set_input(unread, numbered(1))
+  expect refreshed(edit project, load) == (0, [])
+
+  project.set_input(1, numbered(7))
+  _ = project.query(50, load)
+  project.set_input(unread, numbered(2))
+  expect refreshed(edit project, load) == (0, [50])
+}
+
+// A float may not equal itself, so `==` skips no part of this.
+data Weighted { imports: List<Frozen<Weighted>> = [], number: Int, weight: F64 = 1.5 }
+
+fn weigh(edit reader: Reader<Int, Frozen<Weighted>, Text>, key: Int) -> Frozen<Weighted> {
+  _ = reader.input(manifest)
+  var imports = List<Frozen<Weighted>>()
+  for other in max(1, key - 2)..key { imports.push(reader.query(other)) }
+  Frozen.of(Weighted { imports, number: reader.input(key)?.number else key })
+}
+
+test "an unrelated edit doesn't cost the size of a watched result that holds floats" {
+  var project = Engine<Int, Frozen<Weighted>, Text>.new(max_nesting: 500)
+  project.watch(50)
+  expect refreshed(edit project, weigh) == (50, [50])
+  project.set_input(unread, Frozen.of(Weighted { number: 1 }))
+  expect refreshed(edit project, weigh) == (0, [])
+  project.discard_unused()
+  project.set_input(unread, Frozen.of(Weighted { number: 2 }))
+  expect refreshed(edit project, weigh) == (0, [])
+}
+
+fn read_float(edit reader: Reader<Int, F64, Text>, key: Int) -> F64 { reader.input(key) else 0.0 }
+
+test "a watched NaN is listed again only if its query has run" {
+  var engine = Engine<Int, F64, Text>.new(max_nesting: 500)
+  engine.set_input(1, 0.0 / 0.0)
+  engine.watch(1)
+  expect refreshed(edit engine, read_float) == (1, [1])
+  engine.set_input(unread, 1.0)
+  expect refreshed(edit engine, read_float) == (0, [])
+  engine.set_input(1, 0.0 / 0.0)
+  expect refreshed(edit engine, read_float) == (1, [1])
 }
