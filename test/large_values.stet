@@ -51,7 +51,23 @@ fn edit_manifest_of_one_result() {
   }
 }
 
+// The result isn't frozen, so copying it would cost as much as comparing it.
+fn tabulate(edit _reader: Reader<Int, List<F64>, Text>, count: Int) -> List<F64> {
+  List.filled_by(count, index => F64(index))
+}
+
+fn poke_beside_table() {
+  var engine = Engine<Int, List<F64>, Text>.new(max_nesting: 500)
+  engine.watch(1_000_000)
+  for poke in 0..100_000 {
+    engine.set_input(0, [F64(poke)])
+    if poke == 10 { check(engine.forget([1_000_000]) == 1, "number forgotten") }
+    check(engine.refresh(tabulate).answers.size == Int(poke == 0), "answers")
+  }
+}
+
 fn main() {
   timed("a harmless edit to a chain of modules", () => edit_manifest_of_chain())
   timed("a harmless edit to queries that give one value", () => edit_manifest_of_one_result())
+  timed("unrelated edits while a large result is watched", () => poke_beside_table())
 }
