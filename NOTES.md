@@ -26,6 +26,8 @@ In these, a value that's `==` to another is the same value.
 10. The number that forgetting returns is exactly how many fewer queries are remembered.
 11. When I forget keys, a query that I didn't name, and that didn't last read one that I named,
     directly or not, stays remembered just as it was.
+12. A refresh after an edit that nothing reads costs a few walks of what's in view, however large
+    the answers or cycles that I'm showing.
 
 ## Other rules
 - Where a rerun's result equals the old one, I may be given either. Finding that they're equal
@@ -46,6 +48,8 @@ In these, a value that's `==` to another is the same value.
 - A discard also keeps each watched query that's remembered, and all that it last read.
 - A refresh walks what's in view a few times at most, and not at all if the inputs, the watches and
   the function are untouched since the previous one, and no watched query has been forgotten.
+- A refresh doesn't look at a result that I'm showing unless its query has run since the previous
+  refresh. So its size costs nothing, and a watched NaN is listed again only after a run.
 - A refresh doesn't cost a cycle's length for each watched key that fails with it, whether the cycle
   stayed, was found again or changed.
 - A request with a different function forgets every answer, so the next refresh runs the watched

@@ -149,6 +149,8 @@ fn main() {
   With 100,000 watched keys over a chain of a million, the first takes 0.4 s, and one after an
   unrelated edit takes 150 ms. A cycle that was found again or has changed is walked a few times
   too, however many of the watched keys fail with it.
+- **A result that you're showing costs nothing** until its query runs again, whatever it holds. Only
+  then can a refresh compare it, so only then is a watched NaN listed again.
 
 ### Long chains
 

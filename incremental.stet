@@ -316,6 +316,7 @@ fn Engine.show_answers(edit self, keys: [K]) -> List<(K, Answer<K, V>)> {
     invariant every done in 0..at { @has_shown_answer(old @watches, changes, keys[done]) }
     invariant every left in at..keys.size {
       identical(@watches.shown(keys[left]), (old @watches).shown(keys[left]))
+        and @watches.shown_round(keys[left]) == (old @watches).shown_round(keys[left])
         and every change in changes {
           change.0 != keys[left] and not @watches.is_before(keys[left], change.0)
         }
@@ -329,8 +330,12 @@ fn Engine.show_answers(edit self, keys: [K]) -> List<(K, Answer<K, V>)> {
       panic("a query stays up to date until its round ends")
     }
 
-    answer = @state.memos.at(id).outcome else panic("a query that's up to date has an outcome")
-    if @watches.show(key, answer) is not some(shown)
+    // A query has one answer in a round, so this can tell that it's showing without looking at it.
+    memo = @state.memos.at(id)
+    if @watches.shown_round(key) == memo.changed_in { continue }
+
+    answer = memo.outcome else panic("a query that's up to date has an outcome")
+    if @watches.show(key, answer, memo.changed_in) is not some(shown)
         or not is_same_answer(edit comparer, shown, answer) {
       changes.push((key, answer))
     }
@@ -657,19 +662,19 @@ fn State.begin_request(edit self, take evaluate: Evaluate<K, V, D>) -> Bool {
   claim @evaluate is some(kept) and (identical(kept.value, evaluate) or kept.value == evaluate)
   claim result == ((old self).requested_by() == some(old evaluate))
   claim @stack.is_empty() and @runs.is_empty()
-  claim @inputs.round == old @inputs.round + Int(old @inputs.has_changes)
-    and not @inputs.has_changes
+  claim @inputs.round == old @inputs.round + Int(not result) and not @inputs.has_changes
 
   @runs.clear()
   is_new_function = @evaluate is not some(last) or last.read(function => function != evaluate)
   if is_new_function {
     @memos = Memos.new()
     @evaluate = Frozen.of(evaluate)
+    @inputs.end_round()
   }
 
   is_new_round = @inputs.has_changes
   @inputs.begin_request()
-  not is_new_function and not is_new_round
+  not is_new_round
 }
 
 fn State.fail_if_on_cycle(self) {

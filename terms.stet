@@ -231,7 +231,10 @@ spec fn Engine.has_kept_refresh(self, before: Engine<K, V, D>, is_untouched: Boo
 
 spec fn State.outcome(self, key: K) -> Answer<K, V>? { (try @memos.get(key)).outcome }
 
-// The key is up to date and showing its answer. Unless it was showing that before, it's listed.
+spec fn State.changed_in(self, key: K) -> Round? { (try @memos.get(key)).changed_in }
+
+// The key is up to date. If its answer hasn't changed since it was shown, it's left as it was.
+// Otherwise it's now showing its answer, and is listed unless it was showing an equal one.
 spec fn Engine.has_shown_answer(
   self,
   before: Watches<K, Answer<K, V>>,
@@ -239,12 +242,17 @@ spec fn Engine.has_shown_answer(
   key: K,
 ) -> Bool {
   @state.has_answered(key)
-    and @watches.shown(key) == @state.outcome(key)
-    and (before.shown(key) == @state.outcome(key) or any entry in listed { entry.0 == key })
+    and @watches.shown_round(key) == @state.changed_in(key)
+    and if before.shown_round(key) == @state.changed_in(key) {
+      identical(@watches.shown(key), before.shown(key))
+    } else {
+      identical(@watches.shown(key), @state.outcome(key))
+        and (before.shown(key) == @state.outcome(key) or any entry in listed { entry.0 == key })
+    }
 }
 
-// Each is a watched key with its answer, which it wasn't showing. They're in order, and each is
-// listed once.
+// Each is a watched key with its answer, which has changed and which it wasn't showing. They're in
+// order, and each is listed once.
 spec fn Engine.are_new_answers(
   self,
   before: Watches<K, Answer<K, V>>,
@@ -254,6 +262,7 @@ spec fn Engine.are_new_answers(
     @watches.has(entry.0)
       and identical(some(entry.1), @state.outcome(entry.0))
       and before.shown(entry.0) != some(entry.1)
+      and before.shown_round(entry.0) != @state.changed_in(entry.0)
       and every earlier in 0..later {
         listed[earlier].0 != entry.0 and not @watches.is_before(entry.0, listed[earlier].0)
       }

@@ -2,6 +2,7 @@
 import ./renumbering { Renumbering }
 
 // A round is all the requests between one batch of input changes and the next. They count from 1.
+// A change of evaluation function starts one too, so that a query has just one answer in a round.
 pub type Round = Int
 
 // A position in the table of inputs.
@@ -68,6 +69,9 @@ pub fn Inputs.put(edit self, key: K, take value: V?) -> Bool {
   @has_changes = true
   true
 }
+
+// Has the next request start a round, as if an input had changed.
+pub fn Inputs.end_round(edit self) { @has_changes = true }
 
 pub fn Inputs.begin_request(edit self) {
   claim identical(@entries, old @entries)

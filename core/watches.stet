@@ -1,14 +1,18 @@
 // The keys that the user is watching, and the answer that each is showing.
+import ./inputs { Round }
+
+// An answer, and the round in which its query came to have it.
+type ShownAnswer<A: Owned> { answer: A, changed_in: Round }
 
 type Watch<A: Owned> {
   // A removal doesn't keep the table's own order, so keys are ordered by this.
   rank: Int,
 
   // The answer that the previous refresh left the user with. It's none while the key is new.
-  shown: A? = none,
+  shown: ShownAnswer<A>? = none,
 }
 
-pub type Watches<K: Key + Copy + Owned, A: Equal + Copy + Owned> {
+pub type Watches<K: Key + Copy + Owned, A: Copy + Owned> {
   table: Map<K, Watch<A>> = Map(),
   next_rank: Int = 0,
 }
@@ -18,7 +22,7 @@ pub fn Watches.new() -> Watches<K, A> { Watches {} }
 
 pub spec fn Watches.has(self, key: K) -> Bool { @table.has(key) }
 
-pub spec fn Watches.shown(self, key: K) -> A? { (try @table.get(key)).shown }
+pub spec fn Watches.shown(self, key: K) -> A? { (try @table.get(key)).shown?.answer }
 
 // Both keys are watched, and the first was watched earlier.
 pub spec fn Watches.is_before(self, first: K, second: K) -> Bool {
@@ -84,10 +88,15 @@ pub fn Watches.keys(self) -> List<K> {
   keys
 }
 
+// The round in which the answer that a key is showing came about, or none if it's showing nothing.
+pub fn Watches.shown_round(self, key: K) -> Round? { (try @table.get(key)).shown?.changed_in }
+
 // Has a watched key show this answer, and returns what it was showing.
-pub fn Watches.show(edit self, key: K, answer: A) -> A? {
-  claim identical(result, (old self).shown(key)) and identical(@shown(key), some(answer))
+pub fn Watches.show(edit self, key: K, answer: A, changed_in: Round) -> A? {
+  claim identical(result, (old self).shown(key))
+  claim identical(@shown(key), some(answer)) and @shown_round(key) == changed_in
   claim @differs_only_in(old self, key) and @has_same_keys(old self)
 
-  replace(edit @table[key].shown, answer)
+  before = try replace(edit @table[key].shown, ShownAnswer { answer, changed_in })
+  before.answer
 }
