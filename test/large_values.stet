@@ -66,8 +66,27 @@ fn poke_beside_table() {
   }
 }
 
+fn count_names(edit _reader: Reader<Int, Int, Text>, _key: Int, settings: Names) -> Int {
+  settings.size
+}
+
+fn reload_settings() {
+  var engine = Engine<Int, Int, Text>.new(max_nesting: 500)
+  for runs in [1, 0] {
+    settings = names(100_000)
+    for key in 1..=100_000 {
+      check(engine.query(key, count_names(_, _, settings)) == 100_000, "count")
+      check(engine.last_runs().size == runs, "runs")
+    }
+  }
+
+  check(engine.query(1, count_names(_, _, names(100_001))) == 100_001, "new count")
+  check(engine.last_runs() == [1] and engine.memo_count() == 1, "memos")
+}
+
 fn main() {
   timed("a harmless edit to a chain of modules", () => edit_manifest_of_chain())
   timed("a harmless edit to queries that give one value", () => edit_manifest_of_one_result())
   timed("unrelated edits while a large result is watched", () => poke_beside_table())
+  timed("requests after the settings are reloaded", () => reload_settings())
 }
