@@ -1,6 +1,7 @@
 // Times how long the engine takes to find that something large hasn't changed. Each case would take
 // minutes if that were compared part by part for every query.
-import incremental { Engine, Reader }
+import incremental { Engine, Evaluate, Reader }
+import random
 
 fn check(holds: Bool, what: Str) {
   if not holds { panic("wrong {what}") }
@@ -84,9 +85,36 @@ fn reload_settings() {
   check(engine.last_runs() == [1] and engine.memo_count() == 1, "memos")
 }
 
+fn give_settings(edit reader: Reader<Int, Names, Text>, key: Int, settings: Names) -> Names {
+  _ = reader.input(key)
+  settings
+}
+
+// Only a reload may cost the settings' size, whatever calls follow it. The results hold the
+// settings, so this would also be slow if a rerun's held a different copy from the last run's.
+fn reload_among_any_calls() {
+  var rng = random.new(1), engine = Engine<Int, Names, Text>.new(max_nesting: 500)
+  for key in 0..3 { engine.watch(key) }
+  for load_number in 0..6 {
+    count = 200_000 + load_number / 3
+    evaluate: Evaluate<Int, Names, Text> = give_settings(_, _, names(count))
+    for _ in 0..100_000 {
+      key = rng.below(6)
+      match rng.below(6) {
+        0 => check(engine.query(key, evaluate).size == count, "names")
+        1 => check(engine.diagnostics(key, evaluate).is_empty(), "diagnostics")
+        2 => _ = engine.refresh(evaluate)
+        3 => engine.discard_unused()
+        else => engine.set_input(key, names(rng.below(2)))
+      }
+    }
+  }
+}
+
 fn main() {
   timed("a harmless edit to a chain of modules", () => edit_manifest_of_chain())
   timed("a harmless edit to queries that give one value", () => edit_manifest_of_one_result())
   timed("unrelated edits while a large result is watched", () => poke_beside_table())
   timed("requests after the settings are reloaded", () => reload_settings())
+  timed("any calls among reloads", () => reload_among_any_calls())
 }
