@@ -54,6 +54,8 @@ In these, a value that's `==` to another is the same value.
   stayed, was found again or changed.
 - A request with a different function forgets every answer, so the next refresh runs the watched
   keys again, even if it's given the previous refresh's function. It still lists only what differs.
+- Settings that are loaded again unchanged forget no answer, and only the first request with them
+  pays for comparing their `Frozen` parts, within the limits that README.md gives.
 - A refresh is a request even if no key is watched, so it can start a round.
 - Forgetting drops each named query that's remembered, and each that last read one, directly or not.
   It spares only those that have run since an input last changed, and all that they read, directly

@@ -72,6 +72,11 @@ type State<K: Key + Copy + Owned, V: Equal + Copy + Owned, D: Copy + Owned> {
   // The function that the memos came from. It's frozen so that each run needn't copy its arguments.
   evaluate: Frozen<Evaluate<K, V, D>>? = none,
 
+  // The equal function that was given most recently, if any has been since. The next request's is
+  // likeliest to share its Frozen arguments, so it's the quickest to compare with. Runs go on using
+  // the first, since the remembered results may share its arguments in the same way.
+  last_given: Evaluate<K, V, D>? = none,
+
   // The queries that are being brought up to date. Each is waiting for the next.
   stack: List<Frame> = [],
 
@@ -80,6 +85,8 @@ type State<K: Key + Copy + Owned, V: Equal + Copy + Owned, D: Copy + Owned> {
 }
   // These claims hold between any two calls. Their terms are in terms.stet.
   //
+  // Comparing a function with the last one given is as good as comparing it with the memos' own.
+  claim if @last_given is some(last) { @evaluate is some(first) and first.value == last }
   // The stack and the memos agree on where each query is, so none is on the stack twice.
   claim every position, frame in @stack {
     @memos.has(frame.id) and @memos.at(frame.id).stack_position == position
@@ -665,10 +672,18 @@ fn State.begin_request(edit self, take evaluate: Evaluate<K, V, D>) -> Bool {
   claim @inputs.round == old @inputs.round + Int(not result) and not @inputs.has_changes
 
   @runs.clear()
-  is_new_function = @evaluate is not some(last) or last.read(function => function != evaluate)
-  if is_new_function {
+  is_same_function = if @last_given is some(last) {
+    last == evaluate
+  } else {
+    @evaluate is some(first) and first.read(function => function == evaluate)
+  }
+
+  if is_same_function {
+    @last_given = evaluate
+  } else {
     @memos = Memos.new()
     @evaluate = Frozen.of(evaluate)
+    @last_given = none
     @inputs.end_round()
   }
 
