@@ -175,8 +175,16 @@ pub fn Engine.new(max_nesting: Int? = none) -> Engine<K, V, D> {
 
 // Sets an input, and returns whether that changed it. Nothing is rerun until the next request.
 pub fn Engine.set_input(edit self, key: K, take value: V) -> ignorable Bool {
-  claim @input(key) == some(old value)
-  claim every other: K { other == key or @input(other) == (old self).input(other) }
+  claim if result {
+    identical(@input(key), some(old value))
+  } else {
+    @input(key) == some(old value)
+  }
+
+  claim every other: K {
+    other == key or identical(@input(other), (old self).input(other))
+  }
+
   claim result == ((old self).input(key) != some(old value))
   claim @state.has_only_changed_inputs(old @state, result)
   claim identical(self, Engine { ..old self, state: @state })
@@ -187,7 +195,10 @@ pub fn Engine.set_input(edit self, key: K, take value: V) -> ignorable Bool {
 // Removes an input, and returns whether it was there.
 pub fn Engine.remove_input(edit self, key: K) -> ignorable Bool {
   claim @input(key) is none
-  claim every other: K { other == key or @input(other) == (old self).input(other) }
+  claim every other: K {
+    other == key or identical(@input(other), (old self).input(other))
+  }
+
   claim result == ((old self).input(key) is not none)
   claim @state.has_only_changed_inputs(old @state, result)
   claim identical(self, Engine { ..old self, state: @state })
@@ -380,7 +391,7 @@ pub fn Engine.discard_unused(edit self, rounds: Int = 1) {
 
   claim never panics
 
-  claim every key: K { @input(key) == (old self).input(key) }
+  claim every key: K { identical(@input(key), (old self).input(key)) }
   claim identical(self, Engine { ..old self, state: @state })
 
   // It keeps just the queries that were needed in those rounds or that the watched keys reach, each
@@ -436,7 +447,7 @@ pub fn Engine.forget(edit self, keys: [K]) -> ignorable Size {
   claim @state.has_kept_runs(old @state)
 
   // It isn't an edit or a request, and it leaves the watches and what the user is showing.
-  claim every key: K { @input(key) == (old self).input(key) }
+  claim every key: K { identical(@input(key), (old self).input(key)) }
   claim @state.is_in_same_round(old @state)
   claim identical(self, Engine { ..old self, state: @state, is_refreshed: @is_refreshed })
   claim @is_refreshed
@@ -474,7 +485,7 @@ fn State.keep_only(edit self, is_kept: [Bool]) {
   claim never panics
   claim @stack.is_empty() and @is_in_same_round(old self)
   claim @has_kept_runs(old self)
-  claim every key: K { @inputs.get(key) == (old @inputs).get(key) }
+  claim every key: K { identical(@inputs.get(key), (old @inputs).get(key)) }
   claim every key: K {
     if (old @memos).find(key) is some(id) and is_kept[id] {
       @memos.get(key) is some(kept) and is_same_memo(old self, (old @memos).at(id), self, kept)

@@ -48,8 +48,11 @@ pub spec fn Inputs.changed_in(self, id: InputId) -> Round {
 
 // Sets an input, or removes it if the value is none. Returns whether that changed it.
 pub fn Inputs.put(edit self, key: K, take value: V?) -> Bool {
-  claim @get(key) == old value
-  claim every other: K { other == key or @get(other) == (old self).get(other) }
+  claim if result { identical(@get(key), old value) } else { @get(key) == old value }
+  claim every other: K {
+    other == key or identical(@get(other), (old self).get(other))
+  }
+
   claim result == ((old self).get(key) != old value)
 
   // A change is newer than every memo, and the next request starts a round that will look for it.
@@ -83,8 +86,8 @@ pub fn Inputs.begin_request(edit self) {
 
 // Returns an id by which a query can depend on this input, whether or not it's set.
 pub fn Inputs.find_or_add(edit self, key: K) -> InputId {
-  claim @value(result) == @get(key)
-  claim every other: K { @get(other) == (old self).get(other) }
+  claim identical(@value(result), @get(key))
+  claim every other: K { identical(@get(other), (old self).get(other)) }
 
   @entries.position_or_insert(key, Input { value: none, changed_in: 0 })
 }
@@ -99,7 +102,7 @@ pub fn Inputs.has_changed_since(self, id: InputId, round: Round) -> Bool {
 
 // Forgets the missing inputs that no query has read.
 pub fn Inputs.discard_missing(edit self, needed: Set<InputId>) -> Renumbering {
-  claim every key: K { @get(key) == (old self).get(key) }
+  claim every key: K { identical(@get(key), (old self).get(key)) }
   claim @round == old @round and @has_changes == old @has_changes
   claim result.relates(old @entries, @entries)
   claim every id in 0..old @entries.size {
