@@ -94,6 +94,23 @@ spec fn Alignment.matches(self) -> Bool {
   }
 }
 
+proof fn equal_if_aligned<K: Key + Copy + Owned>(left: Cycle<K>, right: Cycle<K>, turn: Size) {
+  spec size = left.ring.keys.size
+
+  require size == right.ring.keys.size and turn < size
+  require right.start == left.start + turn or right.start == left.start + turn - size
+
+  claim Alignment { left: left.ring, right: right.ring, turn }.matches()
+    == every steps in 0..size { left.key_after(steps) == right.key_after(steps) }
+
+  prove every at in 0..size {
+    steps = if at >= left.start { at - left.start } else { at - left.start + size }
+    left.key_after(steps) == left.ring.keys[at]
+      and right.key_after(steps)
+        == right.ring.keys[if at + turn < size { at + turn } else { at + turn - size }]
+  }
+}
+
 // Compares many pairs of cycles. All the pairs that line two rings up in the same way have the same
 // verdict, so just the first is walked. No key is twice on a ring, and a walk stops at the first
 // difference, so the walks of two rings take no longer in all than one whole walk would.
@@ -110,6 +127,7 @@ fn Comparer.are_equal(edit self, left: Cycle<K>, right: Cycle<K>) -> Bool {
   if size != right.ring.keys.size { return false }
   turn = right.ring.advance(right.start, size - left.start)
   alignment = Alignment { left: left.ring, right: right.ring, turn }
+  proof equal_if_aligned(left, right, turn)
   label = (copy left.ring.keys[0], copy right.ring.keys[0], turn)
   if @verdicts.get(label) is some((known, verdict)) and known == alignment { return verdict }
 
