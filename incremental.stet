@@ -72,9 +72,9 @@ type State<K: Key + Copy + Owned, V: Equal + Copy + Owned, D: Copy + Owned> {
   // The function that the memos came from. It's frozen so that each run needn't copy its arguments.
   evaluate: Frozen<Evaluate<K, V, D>>? = none,
 
-  // The equal function that was given most recently, if any has been since. The next request's is
-  // likeliest to share its Frozen arguments, so it's the quickest to compare with. Runs go on using
-  // the first, since the remembered results may share its arguments in the same way.
+  // The latest request's function, which is equal to that one. The next request's is likeliest to
+  // share its Frozen arguments, so it's the quickest to compare with. Runs go on using the first,
+  // since the remembered results may share its arguments in the same way.
   last_given: Evaluate<K, V, D>? = none,
 
   // The queries that are being brought up to date. Each is waiting for the next.
@@ -85,8 +85,6 @@ type State<K: Key + Copy + Owned, V: Equal + Copy + Owned, D: Copy + Owned> {
 }
   // These claims hold between any two calls. Their terms are in terms.stet.
   //
-  // Comparing a function with the last one given is as good as comparing it with the memos' own.
-  claim if @last_given is some(last) { @evaluate is some(first) and first.value == last }
   // The stack and the memos agree on where each query is, so none is on the stack twice.
   claim every position, frame in @stack {
     @memos.has(frame.id) and @memos.at(frame.id).stack_position == position
@@ -671,33 +669,25 @@ fn State.begin_request(edit self, take evaluate: Evaluate<K, V, D>) -> Bool {
   proved require @stack.is_empty()
 
   // Answers are forgotten after a change of function, and at no other time.
-  claim if old @evaluate is some(last) and last.value == evaluate {
+  claim if old @last_given is some(last) and last == old evaluate {
     identical(@memos, old @memos) and identical(@evaluate, old @evaluate)
   } else {
-    @memos.size() == 0
+    @memos.size() == 0 and @evaluate is some(kept) and identical(kept.value, old evaluate)
   }
 
-  claim @evaluate is some(kept) and (identical(kept.value, evaluate) or kept.value == evaluate)
+  claim identical(@last_given, some(old evaluate))
   claim result == ((old self).requested_by() == some(old evaluate))
   claim @stack.is_empty() and @runs.is_empty()
   claim @inputs.round == old @inputs.round + Int(not result) and not @inputs.has_changes
 
   @runs.clear()
-  is_same_function = if @last_given is some(last) {
-    last == evaluate
-  } else {
-    @evaluate is some(first) and first.read(function => function == evaluate)
-  }
-
-  if is_same_function {
-    @last_given = evaluate
-  } else {
+  if @last_given is not some(last) or last != evaluate {
     @memos = Memos.new()
     @evaluate = Frozen.of(evaluate)
-    @last_given = none
     @inputs.end_round()
   }
 
+  @last_given = evaluate
   is_new_round = @inputs.has_changes
   @inputs.begin_request()
   not is_new_round

@@ -21,7 +21,7 @@ spec fn State.has_answered(self, key: K) -> Bool {
 spec fn State.answered_by(self, key: K) -> Evaluate<K, V, D>? {
   memo = try @memos.get(key)
   if @inputs.has_changes or memo.confirmed_in != @inputs.round { return none }
-  (try @evaluate).value
+  @last_given
 }
 
 // A request ran no query, and left every answer and input as it was.
@@ -198,6 +198,7 @@ spec fn State.is_in_same_round(self, before: State<K, V, D>) -> Bool {
   @inputs.round == before.inputs.round
     and @inputs.has_changes == before.inputs.has_changes
     and identical(@evaluate, before.evaluate)
+    and identical(@last_given, before.last_given)
 }
 
 spec fn State.still_remembers(self, before: State<K, V, D>, old_id: QueryId) -> Bool {
@@ -214,7 +215,7 @@ spec fn State.has_kept_runs(self, before: State<K, V, D>) -> Bool {
 
 // The latest request's function, unless an input has changed since.
 spec fn State.requested_by(self) -> Evaluate<K, V, D>? {
-  if @inputs.has_changes { none } else { (try @evaluate).value }
+  if @inputs.has_changes { none } else { @last_given }
 }
 
 // The previous refresh's function, unless the inputs, the watches or the function have been touched
