@@ -156,7 +156,8 @@ fn main() {
 
 A query runs inside the one that reads it. With `Engine.new()`, no query ever starts twice in a
 round, but a long chain of queries that all have to run can overflow the stack. A program's main
-stack held 200,000 very simple ones, and a task or a browser has far less room.
+stack held 200,000 very simple ones. A task or a browser has far less room, and so may the thread of
+a host that calls you from another language.
 
 So if your users decide the depth, pass `max_nesting`, and a chain can be of any length. Up to that
 depth nothing differs. Past it, the engine stops waiting runs with the failure `Postponed`, and
@@ -171,6 +172,26 @@ is restarted for each one that it waits for.
 On a chain of a million spreadsheet rows, with two queries to a row, the first request takes about a
 second, and confirming it after an unrelated change takes 70 ms. With a discard, memory peaks at
 650 MB.
+
+### On a small stack
+
+**The examples' limit of 500 is too much for some threads,** and the engine doesn't know how much
+room there is. If a host's call runs out of stack, the handle that held the engine is closed. The
+inputs are lost, along with the answers and the watches, so keep what you'd need to set them again.
+
+These are the largest limits that fit a chain of 20,000, called from Python on x86-64 Linux:
+
+| The thread's stack | A cell that adds 1 to another | A cell that interprets a text formula |
+|-|-:|-:|
+| 128 KiB | about 200 | about 65 |
+| 256 KiB | about 830 | about 270 |
+| 1 MiB | about 4,600 | about 1,500 |
+
+So on 128 KiB, start with `max_nesting: 50`. The room that a run takes depends on your `evaluate`,
+so try a long chain on the real thread. With 96 KiB, no limit fit.
+
+`max_nesting` doesn't limit how deep `==` goes. Comparing two results that were nested 20,000 deep,
+and shared no part, ran out of 1 MiB. Results that hold keys in place of other results avoid that.
 
 ## What's proved
 
@@ -259,4 +280,5 @@ Most of the programs have up to ten queries, and Ints for keys and values. Other
 use variants that hold text, lists and sets. Some histories change the evaluation function or its
 stored argument midway, and some branch onto a copy of the engine. test/large_sheet.stet takes a
 million rows through the built engine, and test/large_view.stet times 100,000 watched keys over a
-million cells, and then forgetting up to a million keys in one call.
+million cells, and then forgetting up to a million keys in one call. test/small_stack.sh calls the
+engine from Python, on a thread of 128 KiB.
