@@ -67,7 +67,8 @@ it with `stet build demo/main.stet -o tmp/checker`.
   just those leaves the old answers. A NaN always counts as a change, so with one in the settings,
   each request starts from nothing. Where that matters, use a List, or give your type its own
   `equals` that compares a float's `bits()`.
-- **Each read copies its value,** so keep a large one in a `Frozen`.
+- **Each read copies its value,** so keep a large one in a `Frozen`. That isn't always cheap to
+  compare, so see [Large values](#large-values).
 - **Diagnostics** come in the order that a fresh run would report them, with each query's given
   once. Collecting them walks all that the query depends on, so for several keys, watch them.
 - **A cycle** fails every query that's on it, even one that catches the failure. `cycle.keys()`
@@ -151,6 +152,28 @@ fn main() {
   too, however many of the watched keys fail with it.
 - **A result that you're showing costs nothing** until its query runs again, whatever it holds. Only
   then can a refresh compare it, so only then is a watched NaN listed again.
+
+### Large values
+
+A `Frozen` costs nothing to copy, and `==` skips one that both sides share. When a rerun's result
+equals the old one, you may be given either, and the results that hold it go on sharing it. So an
+edit that changes no result takes about as long as the first request did. If you load equal settings
+again, no answer is forgotten, and only the first request compares their `Frozen` parts.
+
+But **`==` never skips a `Frozen` whose type can hold a float, a Map, a Set, a `Cycle` or a type with
+its own `equals`.** And it walks a part once for each path that leads there, so if each result holds
+the two before, a walk of the 38th takes about 0.4 s, and one of the 50th takes minutes.
+
+| What's walked | When | A way round it |
+|-|-|-|
+| A result of such a type | Each time that its query reruns | Hold keys in place of other results. Or keep a float's `bits()`, and a sorted List in place of a Map. |
+| A result that differs only deep inside | Each time that its query reruns, down to the first difference | Hold keys in place of other results. |
+| A watched answer that was worked out anew, as after forgetting | Once, to compare it with the one that you're showing | Hold keys, or stop watching it and watch it again, so that it's listed with no comparison. |
+| A result that holds a value which changed and then changed back, while its own query didn't run | Each time that its query reruns, until the result changes | Hold keys, or `forget` the query. |
+| Settings of such a type | On each request | Keep floats beside the `Frozen` and not in it, and use a List. Or make the settings an input, which is only compared when you set it. |
+
+A result that holds a key is small, and a query that needs more asks for it with `reader.query`.
+Keep diagnostics small too, since a refresh compares all those that are in view.
 
 ### Long chains
 

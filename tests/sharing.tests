@@ -127,3 +127,42 @@ test "a watched NaN is listed again only if its query has run" {
   engine.set_input(1, 0.0 / 0.0)
   expect refreshed(edit engine, read_float) == (1, [1])
 }
+
+// These are README.md's two ways to keep floats from making a rerun slow to compare.
+data Linked { imports: List<Int> = [], weight: F64 }
+
+fn link(edit reader: Reader<Int, Linked, Text>, key: Int) -> Linked {
+  _ = reader.input(manifest)
+  var module = Linked { weight: 1.5 }
+  for other in max(1, key - 2)..key {
+    module.imports.push(other)
+    module.weight += reader.query(other).weight
+  }
+
+  module
+}
+
+test "a harmless edit is quick if results with floats hold each other's keys" {
+  var project = Engine<Int, Linked, Text>.new(max_nesting: 500)
+  project.watch(50)
+  expect refreshed(edit project, link) == (50, [50])
+  project.set_input(manifest, Linked { weight: 0.0 })
+  expect refreshed(edit project, link) == (50, [])
+}
+
+data Packed { imports: List<Frozen<Packed>> = [], weight_bits: u64 }
+
+fn pack(edit reader: Reader<Int, Frozen<Packed>, Text>, key: Int) -> Frozen<Packed> {
+  _ = reader.input(manifest)
+  var imports = List<Frozen<Packed>>()
+  for other in max(1, key - 2)..key { imports.push(reader.query(other)) }
+  Frozen.of(Packed { imports, weight_bits: F64(key).bits() })
+}
+
+test "a harmless edit is quick if results that share parts hold their floats as bits" {
+  var project = Engine<Int, Frozen<Packed>, Text>.new(max_nesting: 500)
+  project.watch(50)
+  expect refreshed(edit project, pack) == (50, [50])
+  project.set_input(manifest, Frozen.of(Packed { weight_bits: 0 }))
+  expect refreshed(edit project, pack) == (50, [])
+}
