@@ -1,11 +1,13 @@
 # Notes
 
 ## Open questions about the spec
-- Should forgetting be an exception to "a query runs at most once between input changes" (SPEC.md,
-  and rule 3)? Its ticket forgets every named query, but one that has run since an input last
-  changed would then run twice. The ticket doesn't name that rule, and each of its cases changes an
-  input first. So the rule is kept: such a query stays, with all that it read, and isn't counted. To
-  free it, change any input and then forget it.
+- May two more costs of my own equality stay, beside those for floats and deep differences? Both
+  make a harmless edit slow if results share parts, and README.md gives ways round them. They stay
+  for now, since the engine has to compare a rerun's result, and has only `==` to do it with.
+  - `==` walks a shared `Frozen` that holds a Map, a Set or a type with its own `equals`, just as it
+    does one with floats. That slows each request too, if the settings are such a `Frozen`.
+  - If a value changes and changes back while a query whose result holds it doesn't run, that result
+    has an equal copy of it, which each rerun walks.
 
 ## Rules that must always hold
 In these, a value that's `==` to another is the same value.

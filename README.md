@@ -160,9 +160,9 @@ equals the old one, you may be given either, and the results that hold it go on 
 edit that changes no result takes about as long as the first request did. If you load equal settings
 again, no answer is forgotten, and only the first request compares their `Frozen` parts.
 
-But **`==` never skips a `Frozen` whose type can hold a float, a Map, a Set, a `Cycle` or a type with
-its own `equals`.** And it walks a part once for each path that leads there, so if each result holds
-the two before, a walk of the 38th takes about 0.4 s, and one of the 50th takes minutes.
+But **`==` never skips a `Frozen` whose type can hold a float, a Map, a Set, a `Cycle` or a type
+with its own `equals`.** And it walks a part once for each path that leads there, so if each result
+holds the two before, a walk of the 38th takes about 0.4 s, and one of the 50th takes minutes.
 
 | What's walked | When | A way round it |
 |-|-|-|
@@ -223,8 +223,9 @@ and its answer. It also records when each input last changed. The proofs are abo
 does with those records. **That the records match what really happened is only tested,** and so is
 the promise that you get a fresh run's answers and diagnostics.
 
-The proofs cover every history of calls, of any length and size. They're made for the demo's types
-and evaluation function, or for Int where the demo doesn't make a call, and not for every type.
+The proofs cover every history of calls, of any length and size. They're made for the types and
+evaluation functions of the demo and the programs in test/, or for Int where those don't make a
+call, and not for every type. None of them is about how long a call takes.
 
 - **Inputs.** Setting or removing an input changes its value and no other's, and says truly whether
   it differed. A query that reads an input gets its present value. That requests leave the inputs
@@ -240,9 +241,9 @@ and evaluation function, or for Int where the demo doesn't make a call, and not 
   forgets an answer, and one that's no change doesn't end the round. That a query stays up to date
   while others run is only tested.
 - **Early cutoff.** A run starts only if the query has no answer yet, its last run was stopped, or
-  something that it read is recorded as changed. Replacing a result with an equal one isn't recorded
-  as a change. That a rerun with an equal result really leaves its readers alone is only tested, as
-  is that a request runs only what it needs.
+  something that it read is recorded as changed. Given a result that equals the recorded one, a
+  record keeps the one that it has, and notes no change. That a rerun with an equal result really
+  leaves its readers alone is only tested, as is that a request runs only what it needs.
 - **Diagnostics.** A request returns those that are recorded for its query and for all that it
   depends on, each once, and no others. Each query's own are in order. How those of different
   queries are interleaved is only tested.
@@ -265,10 +266,12 @@ and evaluation function, or for Int where the demo doesn't make a call, and not 
 - **A refresh is skipped** if the inputs, the watches and the function are untouched since the
   previous one, and no watched query has been forgotten. It then runs nothing, and returns two empty
   lists. That what you're showing is still right is only tested.
-- **Any other refresh** lists just the watched keys whose recorded answer you aren't showing, each
-  once, in watched order. That each is up to date is checked on every call. It also lists just the
-  queries whose own recorded diagnostics differ from what you're showing, each once. A query counts
-  as having none unless it's watched, or a watched one read it, directly or not. The order of that
+- **Any other refresh** passes over each watched answer that's recorded as unchanged since the
+  previous refresh. That you're still showing the right answer for those is only tested. Of the
+  other watched keys, it lists just those whose recorded answer you aren't showing, each once, in
+  watched order. That each is up to date is checked on every call. It also lists just the queries
+  whose own recorded diagnostics differ from what you're showing, each once. A query counts as
+  having none unless it's watched, or a watched one read it, directly or not. The order of that
   second list, which queries a refresh runs, and its cost are only tested.
 
 Most of these rest on the claims below `State` in incremental.stet, whose terms are in terms.stet.
@@ -303,5 +306,9 @@ Most of the programs have up to ten queries, and Ints for keys and values. Other
 use variants that hold text, lists and sets. Some histories change the evaluation function or its
 stored argument midway, and some branch onto a copy of the engine. test/large_sheet.stet takes a
 million rows through the built engine, and test/large_view.stet times 100,000 watched keys over a
-million cells, and then forgetting up to a million keys in one call. test/small_stack.sh calls the
-engine from Python, on a thread of 128 KiB.
+million cells, and then forgetting up to a million keys in one call.
+
+Histories of floats check that a refresh only compares the results of queries that have run, and
+random projects check that results which share parts stay quick to compare. test/large_values.stet
+times large results and reloaded settings, and test/large_cycle.stet times refreshes of long cycles.
+test/small_stack.sh calls the engine from Python, on a thread of 128 KiB.
