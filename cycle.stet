@@ -94,6 +94,7 @@ spec fn Alignment.matches(self) -> Bool {
   }
 }
 
+// Two reports are equal just when their rings match, once those are turned to line the reports up.
 proof fn equal_if_aligned<K: Key + Copy + Owned>(left: Cycle<K>, right: Cycle<K>, turn: Size) {
   spec size = left.ring.keys.size
 
