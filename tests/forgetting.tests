@@ -1,21 +1,5 @@
 // Worked examples of forgetting, on a sheet whose cells are sums such as "B + 2".
-import incremental { Cycle }
-import ./sums { Sums, number_of, refreshed, set, sum }
-
-fn sums_of(cells: [(Str, Str)]) -> Sums {
-  var sums = Sums.new()
-  for (name, formula) in cells { set(edit sums, name, formula) }
-  sums
-}
-
-// Asks for a cell, and returns its answer and the runs in words.
-fn asked(edit sums: Sums, name: Str) -> (Text, Text) {
-  answer = ("{number_of(sums.query(name, sum))}") catch Cycle(cycle) {
-    "({cycle.keys().join(" ")})"
-  }
-
-  (answer, sums.last_runs().join(" "))
-}
+import ./sums { Sums, asked, refreshed, set, sum, sums_of }
 
 fn remembering_five() -> Sums {
   var sums = sums_of([("A", "B + C"), ("B", "2"), ("D", "C + 1"), ("E", "5")])

@@ -1,16 +1,13 @@
 // Worked examples of refreshing, on a sheet whose cells are sums such as "B + 2".
 import incremental { Reader }
-import ./sums { Sums, Value, refreshed, set, sum }
+import ./sums { Sums, Value, refreshed, set, sum, sums_of }
 
 // A different function that evaluates in the same way.
 fn same_sum(edit reader: Reader<Text, Value, Text>, name: Text) -> Value { sum(edit reader, name) }
 
 // Returns a sheet that's showing D and A.
 fn showing_two_cells() -> Sums {
-  var sums = Sums.new()
-  set(edit sums, "A", "B + C")
-  set(edit sums, "B", "2")
-  set(edit sums, "D", "C + 1")
+  var sums = sums_of([("A", "B + C"), ("B", "2"), ("D", "C + 1")])
   expect sums.watch("D") and sums.watch("A")
   expect refreshed(edit sums) == ("D 1, A 2", "C [empty]")
   expect sums.last_runs() == ["D", "C", "A", "B"]
@@ -70,8 +67,7 @@ test "a copy has its own watches and its own previous refresh" {
 }
 
 test "queries that leave the view come last, with empty lists" {
-  var sums = Sums.new()
-  set(edit sums, "A", "B + C")
+  var sums = sums_of([("A", "B + C")])
   sums.watch("A")
   expect refreshed(edit sums) == ("A 0", "B [empty], C [empty]")
   set(edit sums, "A", "0 + E")
@@ -81,11 +77,7 @@ test "queries that leave the view come last, with empty lists" {
 }
 
 test "a cycle is an answer, and has the diagnostics from before it closed" {
-  var sums = Sums.new()
-  for (name, formula) in [("A", "0 + B + 0"), ("B", "A"), ("C", "B"), ("D", "4")] {
-    set(edit sums, name, formula)
-  }
-
+  var sums = sums_of([("A", "0 + B + 0"), ("B", "A"), ("C", "B"), ("D", "4")])
   for name in ["C", "A", "D"] { sums.watch(name) }
   expect refreshed(edit sums) == ("C (B A), A (A B), D 4", "A [zero]")
   set(edit sums, "B", "1 + A")
@@ -95,8 +87,7 @@ test "a cycle is an answer, and has the diagnostics from before it closed" {
 }
 
 test "queries leave the view in their latest order, even if that refresh listed nothing" {
-  var sums = Sums.new()
-  set(edit sums, "A", "B + C")
+  var sums = sums_of([("A", "B + C")])
   sums.watch("A")
   _ = sums.refresh(sum)
   set(edit sums, "A", "C + B")

@@ -1,4 +1,7 @@
-// A tiny spreadsheet for the other tests. Each cell is a query, and its formula is an input.
+// A sheet whose cells join words. Each cell is a query, and its formula is an input.
+//
+// Use this sheet to test what one query can do, since a formula can catch a cycle, skip a read and
+// choose what it reports. For a worked example of several calls, use sums.tests.
 import incremental { Cycle, Engine, Reader }
 
 pub type Sheet = Engine<Text, Text, Text>
