@@ -1,4 +1,5 @@
-import incremental { Engine, Reader }
+import incremental { Engine, Postponed, Reader }
+import runtime
 import sim
 import tasks
 
@@ -34,4 +35,19 @@ test "a program can outlive a panic in a query, and keep its inputs and answers"
 
   shares.set_input(0, 5)
   expect try_query(edit shares, 2) == 22 and shares.last_runs() == [0]
+}
+
+fn postpone(edit _reader: Reader<Int, Int, Int>, _key: Int) -> Int { fail Postponed {} }
+
+test "a query that fails with a Postponed of its own is a panic" {
+  sim.allow_panics(1)
+  _ = tasks.isolated(() => {
+    var engine = Engine<Int, Int, Int>.new(max_nesting: 500)
+    engine.query(1, postpone)
+  }) catch tasks.StopReport(_) {
+    expect runtime.last_stop()?.message == "only the engine may postpone a run"
+    return
+  }
+
+  panic("the request returned")
 }

@@ -33,8 +33,8 @@ fn number_of(value: Value) -> Int {
 pub fn set(edit sums: Sums, name: Str, formula: Str) { sums.set_input(name, :formula(formula)) }
 
 // Each pair is a cell's name and its formula.
-pub fn sums_of(cells: [(Str, Str)]) -> Sums {
-  var sums = Sums.new()
+pub fn sums_of(cells: [(Str, Str)], max_nesting: Int? = none) -> Sums {
+  var sums = Sums.new(max_nesting)
   for (name, formula) in cells { set(edit sums, name, formula) }
   sums
 }
