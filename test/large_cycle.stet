@@ -2,6 +2,7 @@
 // walked a cycle for each watched key would take minutes.
 import incremental { Answer, Changes, Cycle, Engine, Reader }
 import random
+import ./support/checks { check, timed }
 
 const cells = 1_000_000
 const watched = 100_000
@@ -12,18 +13,6 @@ type Sheet = Engine<Int, Int, Text>
 // allow(may-not-terminate): there are only so many cells, and the engine stops a cycle.
 fn evaluate(edit reader: Reader<Int, Int, Text>, cell: Int) -> Int {
   if reader.input(cell) is some(other) { reader.query(other) + 1 } else { 0 }
-}
-
-fn check(holds: Bool, what: Str) {
-  if not holds { panic("wrong {what}") }
-}
-
-fn timed(title: Str, work: fn()) {
-  start = Clock.monotonic()
-  work()
-  time = Clock.monotonic() - start
-  Console.print("{title}: {time.ms()} ms")
-  check(time < 10s, "time")
 }
 
 fn ring() -> Sheet {

@@ -1,6 +1,7 @@
 // Takes a spreadsheet of a million cells through the engine, and times each request. Each row's
 // balance grows from the row before, so the cells form one chain, and the total reads all of them.
 import incremental { Cycle, Engine, Reader }
+import ./support/checks { check, timed }
 
 const rows = 1_000_000
 
@@ -23,16 +24,6 @@ fn evaluate(edit reader: Reader<Cell, Int, Int>, cell: Cell) -> Int {
     }
     else => (reader.input(cell) else 0).abs()
   }
-}
-
-fn check(holds: Bool, what: Str) {
-  if not holds { panic("wrong {what}") }
-}
-
-fn timed(title: Str, work: fn()) {
-  start = Clock.monotonic()
-  work()
-  Console.print("{title}: {(Clock.monotonic() - start).ms()} ms")
 }
 
 fn expect_total(edit sheet: Sheet, total: Int, runs: Int) {

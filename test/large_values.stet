@@ -2,18 +2,7 @@
 // minutes if that were compared part by part for every query.
 import incremental { Engine, Evaluate, Reader }
 import random
-
-fn check(holds: Bool, what: Str) {
-  if not holds { panic("wrong {what}") }
-}
-
-fn timed<E>(title: Str, work: fn() fails E) {
-  start = Clock.monotonic()
-  work() catch _ { panic("unexpected cycle") }
-  time = Clock.monotonic() - start
-  Console.print("{title}: {time.ms()} ms")
-  check(time < 10s, "time")
-}
+import ./support/checks { check, timed }
 
 data Module { imports: List<Frozen<Module>> = [], number: Int }
 

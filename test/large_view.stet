@@ -2,6 +2,7 @@
 // for each watched key, or when nothing had been touched, would take minutes. Then it forgets many
 // cells of such a chain, where the same goes for a walk for each named key.
 import incremental { Changes, Engine, Reader }
+import ./support/checks { check, timed }
 
 const cells = 1_000_000
 const first_watched = 900_001
@@ -23,16 +24,6 @@ fn evaluate(edit reader: Reader<Int, Value, Text>, cell: Int) -> Value {
       :number(number + extra)
     }
   }
-}
-
-fn check(holds: Bool, what: Str) {
-  if not holds { panic("wrong {what}") }
-}
-
-fn timed(title: Str, work: fn()) {
-  start = Clock.monotonic()
-  work()
-  Console.print("{title}: {(Clock.monotonic() - start).ms()} ms")
 }
 
 // Each watched cell is listed, in order, and cell 1 has this value and these diagnostics.

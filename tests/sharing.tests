@@ -12,10 +12,17 @@ const manifest = 0
 
 fn numbered(number: Int) -> Frozen<Module> { Frozen.of(Module { number }) }
 
-fn load(edit reader: Reader<Int, Frozen<Module>, Text>, key: Int) -> Frozen<Module> {
+// Each module imports the two before it.
+fn imported_keys(key: Int) -> List<Int> { [key - 2, key - 1].filter(other => other >= 1) }
+
+// Reads the manifest, and then returns the results of the modules that this one imports.
+fn read_imports<V: Equal + Copy + Owned>(edit reader: Reader<Int, V, Text>, key: Int) -> List<V> {
   _ = reader.input(manifest)
-  var imports = List<Frozen<Module>>()
-  for other in max(1, key - 2)..key { imports.push(reader.query(other)) }
+  imported_keys(key).map(other => reader.query(other))
+}
+
+fn load(edit reader: Reader<Int, Frozen<Module>, Text>, key: Int) -> Frozen<Module> {
+  imports = read_imports(edit reader, key)
   Frozen.of(Module { imports, number: reader.input(key)?.number else key })
 }
 
@@ -98,9 +105,7 @@ test "a watched module is only listed when it has changed" {
 data Weighted { imports: List<Frozen<Weighted>> = [], number: Int, weight: F64 = 1.5 }
 
 fn weigh(edit reader: Reader<Int, Frozen<Weighted>, Text>, key: Int) -> Frozen<Weighted> {
-  _ = reader.input(manifest)
-  var imports = List<Frozen<Weighted>>()
-  for other in max(1, key - 2)..key { imports.push(reader.query(other)) }
+  imports = read_imports(edit reader, key)
   Frozen.of(Weighted { imports, number: reader.input(key)?.number else key })
 }
 
@@ -132,14 +137,9 @@ test "a watched NaN is listed again only if its query has run" {
 data Linked { imports: List<Int> = [], weight: F64 }
 
 fn link(edit reader: Reader<Int, Linked, Text>, key: Int) -> Linked {
-  _ = reader.input(manifest)
-  var module = Linked { weight: 1.5 }
-  for other in max(1, key - 2)..key {
-    module.imports.push(other)
-    module.weight += reader.query(other).weight
-  }
-
-  module
+  var weight = 1.5
+  for imported in read_imports(edit reader, key) { weight += imported.weight }
+  Linked { imports: imported_keys(key), weight }
 }
 
 test "a harmless edit is quick if results with floats hold each other's keys" {
@@ -153,9 +153,7 @@ test "a harmless edit is quick if results with floats hold each other's keys" {
 data Packed { imports: List<Frozen<Packed>> = [], weight_bits: u64 }
 
 fn pack(edit reader: Reader<Int, Frozen<Packed>, Text>, key: Int) -> Frozen<Packed> {
-  _ = reader.input(manifest)
-  var imports = List<Frozen<Packed>>()
-  for other in max(1, key - 2)..key { imports.push(reader.query(other)) }
+  imports = read_imports(edit reader, key)
   Frozen.of(Packed { imports, weight_bits: F64(key).bits() })
 }
 
