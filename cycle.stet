@@ -8,7 +8,7 @@ part of incremental
 // long cycle doesn't take memory for the square of its length.
 pub type Cycle<K: Key + Copy + Owned> { ring: Ring<K>, start: Size } where start < ring.keys.size
 
-// A ring is compared with itself at once, since `==` skips a shared Frozen that's inside a record.
+// This is a record so that `==` can skip its Frozen. comparing.stet says when it does.
 type Ring<K: Key + Copy + Owned> { keys: Frozen<List<K>> }
 
 // Returns the position that's this many steps further round.
@@ -80,59 +80,4 @@ pub Cycle<K: Shown> is Shown {
     for key in @keys() { path.add("{key} -> ") }
     path + "{@ring.keys[@start]}"
   }
-}
-
-// Two rings of one size, with the right one turned by this many steps.
-type Alignment<K: Key + Copy + Owned> { left: Ring<K>, right: Ring<K>, turn: Size }
-
-spec fn Alignment.matches(self) -> Bool {
-  size = @left.keys.size
-  size == @right.keys.size and every at in 0..size {
-    every other in 0..size {
-      if other == at + @turn or other == at + @turn - size { @left.keys[at] == @right.keys[other] }
-    }
-  }
-}
-
-// Two reports are equal just when their rings match, once those are turned to line the reports up.
-proof fn equal_if_aligned<K: Key + Copy + Owned>(left: Cycle<K>, right: Cycle<K>, turn: Size) {
-  spec size = left.ring.keys.size
-
-  require size == right.ring.keys.size and turn < size
-  require right.start == left.start + turn or right.start == left.start + turn - size
-
-  claim Alignment { left: left.ring, right: right.ring, turn }.matches()
-    == every steps in 0..size { left.key_after(steps) == right.key_after(steps) }
-
-  prove every at in 0..size {
-    steps = if at >= left.start { at - left.start } else { at - left.start + size }
-    left.key_after(steps) == left.ring.keys[at]
-      and right.key_after(steps)
-        == right.ring.keys[if at + turn < size { at + turn } else { at + turn - size }]
-  }
-}
-
-// Compares many pairs of cycles. All the pairs that line two rings up in the same way have the same
-// verdict, so just the first is walked. No key is twice on a ring, and a walk stops at the first
-// difference, so the walks of two rings take no longer in all than one whole walk would.
-type Comparer<K: Key + Copy + Owned> {
-  // An alignment is looked up by its rings' first keys and its turn, since hashing would walk them.
-  verdicts: Map<(K, K, Size), (Alignment<K>, Bool)> = Map(),
-}
-  claim every _, verdict in @verdicts { verdict.1 == verdict.0.matches() }
-
-fn Comparer.are_equal(edit self, left: Cycle<K>, right: Cycle<K>) -> Bool {
-  claim result == (left == right)
-
-  size = left.ring.keys.size
-  if size != right.ring.keys.size { return false }
-  turn = right.ring.advance(right.start, size - left.start)
-  alignment = Alignment { left: left.ring, right: right.ring, turn }
-  proof equal_if_aligned(left, right, turn)
-  label = (copy left.ring.keys[0], copy right.ring.keys[0], turn)
-  if @verdicts.get(label) is some((known, verdict)) and known == alignment { return verdict }
-
-  verdict = left == right
-  @verdicts[label] = (alignment, verdict)
-  verdict
 }

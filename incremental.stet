@@ -7,7 +7,7 @@
 
 pub module
 
-part cycle, terms, update
+part comparing, cycle, terms, update
 
 import ./core/inputs { Inputs, Round }
 import ./core/memos { Memo, Memos, Outcome, QueryId, Step }
@@ -325,7 +325,7 @@ fn Engine.show_answers(edit self, keys: [K]) -> List<(K, Answer<K, V>)> {
   claim @watches.has_same_keys(old @watches)
   claim @has_listed_answers(old @watches, result)
 
-  var changes = List<(K, Answer<K, V>)>(), comparer = Comparer<K> {}
+  var changes = List<(K, Answer<K, V>)>(), comparer = CycleComparer<K> {}
   for at, key in keys {
     invariant identical(self, Engine { ..old self, watches: @watches })
     invariant @watches.has_same_keys(old @watches)
@@ -358,20 +358,6 @@ fn Engine.show_answers(edit self, keys: [K]) -> List<(K, Answer<K, V>)> {
   }
 
   changes
-}
-
-fn is_same_answer<K: Key + Copy + Owned, V: Equal + Owned>(
-  edit comparer: Comparer<K>,
-  shown: Answer<K, V>,
-  answer: Answer<K, V>,
-) -> Bool {
-  claim result == (shown == answer)
-
-  if shown is :failure(left) and answer is :failure(right) {
-    comparer.are_equal(left, right)
-  } else {
-    shown == answer
-  }
 }
 
 // Returns the keys that the latest request had to run, in the order that they started.

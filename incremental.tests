@@ -31,7 +31,7 @@ const small_rings: List<List<Int>> = [
 
 test "a comparer's earlier verdicts don't sway its later ones" {
   reports = small_rings.flat_map(ring => cycle_reports(ring))
-  var comparer = Comparer<Int> {}
+  var comparer = CycleComparer<Int> {}
   for left in reports {
     for right in reports {
       expect comparer.are_equal(left, right) == (left.keys() == right.keys())

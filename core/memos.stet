@@ -173,7 +173,7 @@ pub fn Memo.settle(edit self, take outcome: Outcome<K, V>, round: Round) {
     else => @changed_in == round and identical(@outcome, some(old outcome))
   }
 
-  // This compares whole outcomes, since `==` only skips a shared Frozen that's inside something.
+  // This compares whole outcomes so that `==` can skip a Frozen. comparing.stet says when it does.
   is_same = outcome is :value(_) and @outcome is some(last) and last == outcome
   if not is_same {
     @outcome = outcome
