@@ -7,7 +7,7 @@
 
 pub module
 
-part comparing, cycle, terms, update
+part comparing, cycle, request, terms, update
 
 import ./core/inputs { Inputs, Round }
 import ./core/memos { Memo, Memos, Outcome, QueryId, Step }
@@ -43,8 +43,8 @@ pub type Engine<K: Key + Copy + Owned, V: Equal + Copy + Owned, D: Copy + Owned>
   view: View<K, D> = View.new(),
   max_nesting: Int?,
 
-  // Whether the latest refresh was of these watches, in this round and with this function, and
-  // their answers are still remembered.
+  // A refresh sets this. A new round clears it, as does a change to the watches, or forgetting a
+  // watched query. So after an edit it stays true, until the next request starts a round.
   is_refreshed: Bool = false,
 }
   // No request is ever left half done. Stet undoes or drops a value that a panic was changing.
@@ -217,11 +217,8 @@ pub fn Engine.query(edit self, key: K, take evaluate: Evaluate<K, V, D>) -> V fa
     none => false
   }
 
-  claim if (old @state).answered_by(key) == some(old evaluate) {
-    @state.has_run_nothing(old @state)
-  }
-
-  claim @has_kept_refresh(old self, (old self).refreshed_by() == some(old evaluate))
+  claim if (old @state).can_reuse(key, old evaluate) { @state.has_run_nothing(old @state) }
+  claim @has_kept_refresh(old self, (old self).can_skip_refresh(old evaluate))
 
   id = @request(key, evaluate)
   @state.answer(id)
@@ -240,11 +237,8 @@ pub fn Engine.diagnostics(edit self, key: K, take evaluate: Evaluate<K, V, D>) -
     }
   }
 
-  claim if (old @state).answered_by(key) == some(old evaluate) {
-    @state.has_run_nothing(old @state)
-  }
-
-  claim @has_kept_refresh(old self, (old self).refreshed_by() == some(old evaluate))
+  claim if (old @state).can_reuse(key, old evaluate) { @state.has_run_nothing(old @state) }
+  claim @has_kept_refresh(old self, (old self).can_skip_refresh(old evaluate))
 
   id = @request(key, evaluate)
   @state.check_success(id)
@@ -288,7 +282,7 @@ pub fn Engine.refresh<K, V, D: Equal + Copy + Owned>(
   take evaluate: Evaluate<K, V, D>,
 ) -> Changes<K, V, D> {
   claim @is_refreshed and @watches.has_same_keys(old @watches)
-  claim if (old self).refreshed_by() == some(old evaluate) {
+  claim if (old self).can_skip_refresh(old evaluate) {
     result.answers.is_empty()
       and result.diagnostics.is_empty()
       and @state.has_run_nothing(old @state)
@@ -546,43 +540,6 @@ fn State.keep_only(edit self, is_kept: [Bool]) {
   }
 }
 
-// Makes a request for one key.
-fn Engine.request(edit self, key: K, take evaluate: Evaluate<K, V, D>) -> QueryId {
-  claim @state.has_answered(key) and @state.memos.has(result) and @state.memos.key(result) == key
-  claim if (old @state).answered_by(key) == some(old evaluate) {
-    @state.has_run_nothing(old @state)
-  }
-
-  claim @has_kept_refresh(old self, (old self).refreshed_by() == some(old evaluate))
-
-  @begin_request(evaluate)
-  @update(key)
-}
-
-fn Engine.begin_request(edit self, take evaluate: Evaluate<K, V, D>) {
-  claim @is_refreshed == ((old self).refreshed_by() == some(old evaluate))
-
-  is_as_before = @state.begin_request(evaluate)
-  if not is_as_before { @is_refreshed = false }
-}
-
-// Brings a key up to date, as part of the request that has begun.
-fn Engine.update(edit self, key: K) -> QueryId {
-  id = @state.memos.find_or_add(key)
-  if not @state.is_current(id) {
-    var reader = Reader { state: replace(edit @state, State {}), max_nesting: @max_nesting }
-    reader.update(id)
-    swap(edit @state, edit reader.state)
-  }
-
-  // A proof can't follow an evaluation function, so it doesn't know that these were left alone.
-  if not @state.is_current(id) or @state.memos.key(id) != key or @state.inputs.has_changes {
-    panic("a request brings its key up to date, and changes no input")
-  }
-
-  id
-}
-
 // Returns an input's value, or none if it isn't set. The running query depends on it either way.
 pub fn Reader.input(edit self, key: K) -> V? {
   claim identical(result, (old @state).inputs.get(key))
@@ -648,35 +605,6 @@ fn State.begin_read(edit self, key: K) -> QueryId {
   id = @memos.find_or_add(key)
   if @is_current(id) { @add_step(:query(id)) } else { @enter(id) }
   id
-}
-
-// Returns whether the inputs and the function are as they were for the last request.
-fn State.begin_request(edit self, take evaluate: Evaluate<K, V, D>) -> Bool {
-  proved require @stack.is_empty()
-
-  // Answers are forgotten after a change of function, and at no other time.
-  claim if old @last_given is some(last) and last == old evaluate {
-    identical(@memos, old @memos) and identical(@evaluate, old @evaluate)
-  } else {
-    @memos.size() == 0 and @evaluate is some(kept) and identical(kept.value, old evaluate)
-  }
-
-  claim identical(@last_given, some(old evaluate))
-  claim result == ((old self).requested_by() == some(old evaluate))
-  claim @stack.is_empty() and @runs.is_empty()
-  claim @inputs.round == old @inputs.round + Int(not result) and not @inputs.has_changes
-
-  @runs.clear()
-  if @last_given is not some(last) or last != evaluate {
-    @memos = Memos.new()
-    @evaluate = Frozen.of(evaluate)
-    @inputs.end_round()
-  }
-
-  @last_given = evaluate
-  is_new_round = @inputs.has_changes
-  @inputs.begin_request()
-  not is_new_round
 }
 
 fn State.fail_if_on_cycle(self) {

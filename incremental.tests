@@ -49,6 +49,25 @@ test "a key's last report doesn't show in the new ones" {
 
 fn read_input(edit reader: Reader<Int, Int, Int>, key: Int) -> Int { reader.input(key) else 0 }
 
+fn read_nothing(edit _reader: Reader<Int, Int, Int>, _key: Int) -> Int { 0 }
+
+test "a request starts one round after any changes to inputs or its function, and otherwise none" {
+  var engine = Engine<Int, Int, Int>.new()
+  engine.set_input(1, 3)
+  _ = engine.query(1, read_input)
+  round = engine.state.inputs.round
+
+  is_edited = each(false, true)
+  is_new_function = each(false, true)
+  engine.set_input(1, if is_edited { 4 } else { 3 })
+  if is_edited { engine.set_input(2, 5) }
+  expect engine.state.inputs.round == round
+  for _ in 0..2 {
+    _ = if is_new_function { engine.query(1, read_nothing) } else { engine.query(1, read_input) }
+    expect engine.state.inputs.round == round + Int(is_edited or is_new_function)
+  }
+}
+
 test "a discard frees the inputs that were removed, and the missing ones that nothing reads" {
   var engine = Engine<Int, Int, Int>.new()
   for key in 0..100 {

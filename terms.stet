@@ -17,11 +17,24 @@ spec fn State.has_answered(self, key: K) -> Bool {
     }
 }
 
-// The function that has answered a key since an input last changed, if any has.
-spec fn State.answered_by(self, key: K) -> Evaluate<K, V, D>? {
-  memo = try @memos.get(key)
-  if @inputs.has_changes or memo.confirmed_in != @inputs.round { return none }
-  @last_given
+// A request with this function would be in the same round as the last one, since that had an equal
+// function and no input has changed since. The function is never none, here or in the next two
+// terms. A plain parameter of its type would be a closure, which can't be compared.
+spec fn State.continues_round(self, evaluate: Evaluate<K, V, D>?) -> Bool {
+  not @inputs.has_changes and @last_given == evaluate
+}
+
+// A request with this function would find the key up to date.
+spec fn State.can_reuse(self, key: K, evaluate: Evaluate<K, V, D>?) -> Bool {
+  @continues_round(evaluate)
+    and @memos.get(key) is some(memo)
+    and memo.confirmed_in == @inputs.round
+}
+
+// A refresh with this function would have nothing to do. The inputs, the watches and the function
+// are untouched since the previous one, and no watched query has been forgotten.
+spec fn Engine.can_skip_refresh(self, evaluate: Evaluate<K, V, D>?) -> Bool {
+  @is_refreshed and @state.continues_round(evaluate)
 }
 
 // A request ran no query, and left every answer and input as it was.
@@ -211,17 +224,6 @@ spec fn State.has_kept_runs(self, before: State<K, V, D>) -> Bool {
   @runs.size == kept.size and every at, id in @runs {
     @memos.has(id) and before.memos.has(kept[at]) and @memos.key(id) == before.memos.key(kept[at])
   }
-}
-
-// The latest request's function, unless an input has changed since.
-spec fn State.requested_by(self) -> Evaluate<K, V, D>? {
-  if @inputs.has_changes { none } else { @last_given }
-}
-
-// The previous refresh's function, unless the inputs, the watches or the function have been touched
-// since, or a watched query has been forgotten.
-spec fn Engine.refreshed_by(self) -> Evaluate<K, V, D>? {
-  if @is_refreshed { @state.requested_by() } else { none }
 }
 
 // An ordinary request has left the watches and the previous refresh alone. If it found a new input

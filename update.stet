@@ -222,7 +222,9 @@ fn State.check_top(edit self) -> Finding {
 }
 
 fn Reader.run_top(edit self) fails Postponed {
-  // No query runs again in a round once it has an outcome for that round.
+  // No query runs again in a round once it has an outcome for that round. Callers have to prove the
+  // second line, which never runs. The first is checked in a user's program too, whose types and
+  // evaluation function these proofs aren't made for.
   require not @state.is_current(@state.top().id)
   proved require not @state.is_current(@state.top().id)
   proved require @state.has_reason_to_run()

@@ -73,14 +73,12 @@ pub fn Inputs.put(edit self, key: K, take value: V?) -> Bool {
   true
 }
 
-// Has the next request start a round, as if an input had changed.
-pub fn Inputs.end_round(edit self) { @has_changes = true }
-
-pub fn Inputs.begin_request(edit self) {
+// Starts the round that sees every change so far.
+pub fn Inputs.start_round(edit self) {
   claim identical(@entries, old @entries)
-  claim @round == old @round + Int(old @has_changes) and not @has_changes
+  claim @round == old @round + 1 and not @has_changes
 
-  if @has_changes { @round += 1 }
+  @round += 1
   @has_changes = false
 }
 

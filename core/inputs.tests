@@ -6,22 +6,20 @@ test "an input keeps its value until it's changed or removed" {
   expect inputs.get("width") is none and inputs.get("height") == 4
 }
 
-test "a batch of changes starts one round, at the next request" {
+test "a batch of changes waits for one round to start" {
   var inputs = Inputs<Text, Int>.new()
   expect inputs.put("width", 3) and inputs.put("height", 4)
-  expect inputs.round == 1
-  inputs.begin_request()
-  inputs.begin_request()
-  expect inputs.round == 2
+  expect inputs.round == 1 and inputs.has_changes
+  inputs.start_round()
+  expect inputs.round == 2 and not inputs.has_changes
 }
 
 test "putting what's already there is no change" {
   var inputs = Inputs<Text, Int>.new()
   expect inputs.put("width", 3)
-  inputs.begin_request()
+  inputs.start_round()
   expect not inputs.put("width", 3) and not inputs.put("height", none)
-  inputs.begin_request()
-  expect inputs.round == 2
+  expect inputs.round == 2 and not inputs.has_changes
 }
 
 test "a query can depend on a missing input" {
@@ -29,7 +27,7 @@ test "a query can depend on a missing input" {
   width = inputs.find_or_add("width")
   expect inputs.value(width) is none and not inputs.has_changed_since(width, 1)
   expect inputs.put("width", 3)
-  inputs.begin_request()
+  inputs.start_round()
   expect inputs.value(width) == 3
   expect inputs.has_changed_since(width, 1) and not inputs.has_changed_since(width, 2)
 }
