@@ -230,13 +230,7 @@ pub fn Engine.diagnostics(edit self, key: K, take evaluate: Evaluate<K, V, D>) -
     fails Cycle<K> {
   claim @state.has_answered(key)
   claim @state.memos.get(key) is some(memo) and succeeds == (memo.outcome is some(:value(_)))
-
-  claim if succeeds {
-    any id in 0..@state.memos.size() {
-      @state.memos.key(id) == key and @state.memos.are_diagnostics(id, result)
-    }
-  }
-
+  claim if succeeds { @state.memos.are_diagnostics(key, result) }
   claim if (old @state).can_reuse(key, old evaluate) { @state.has_run_nothing(old @state) }
   claim @has_kept_refresh(old self, (old self).can_skip_refresh(old evaluate))
 

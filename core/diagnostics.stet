@@ -9,24 +9,6 @@ spec fn Memos.step(self, id: QueryId, at: Int) -> Step<D>? {
   if @has(id) { @at(id).steps.get(at) } else { none }
 }
 
-// The set has the root, and whatever any of its members reads.
-spec fn Memos.is_closed(self, root: QueryId, ids: Set<QueryId>) -> Bool {
-  ids.has(root) and every id in ids {
-    @has(id) and every step in @at(id).steps {
-      if step is :query(dependency) { ids.has(dependency) }
-    }
-  }
-}
-
-// The root depends on each of these, since no closed set can do without it.
-spec fn Memos.are_needed(self, root: QueryId, ids: Set<QueryId>) -> Bool {
-  every closed: Set<QueryId> {
-    if @is_closed(root, closed) {
-      every id in ids { closed.has(id) }
-    }
-  }
-}
-
 // Each diagnostic is the one that's kept at its source. A query's own are in order, so none is
 // doubled.
 spec fn Memos.come_from(self, found: [D], sources: [Source]) -> Bool {
@@ -39,35 +21,28 @@ spec fn Memos.come_from(self, found: [D], sources: [Source]) -> Bool {
   }
 }
 
-spec fn Memos.explains(
-  self,
-  root: QueryId,
-  found: [D],
-  reached: Set<QueryId>,
-  sources: [Source],
-) -> Bool {
-  @is_closed(root, reached)
-    and @are_needed(root, reached)
-    and @come_from(found, sources)
-    and (every source in sources { reached.has(source.0) })
-    and every id in reached {
+// The sources are just the reports of the queries that are reached from the root.
+spec fn Memos.are_sources(self, root: K, sources: [Source]) -> Bool {
+  (every source in sources { @is_reached([root], source.0) }) and every id in 0..@size() {
+    if @is_reached([root], id) {
       every at, step in @at(id).steps {
         if step is :report(_) { sources.has((id, at)) }
       }
     }
+  }
 }
 
 // These are the diagnostics of the root and of all that it depends on, each once, and no others.
-pub spec fn Memos.are_diagnostics(self, root: QueryId, found: [D]) -> Bool {
-  any reached: Set<QueryId> {
-    any sources: List<Source> { @explains(root, found, reached, sources) }
-  }
+pub spec fn Memos.are_diagnostics(self, root: K, found: [D]) -> Bool {
+  any sources: List<Source> { @come_from(found, sources) and @are_sources(root, sources) }
 }
 
 // Returns the diagnostics of a query that's up to date, and of all that it reads. It retraces the
 // steps of a fresh run, in which each query would run where it's first read.
 pub fn Memos.diagnostics(self, root: QueryId) -> List<D> {
-  claim @are_diagnostics(root, result)
+  proved require @has(root)
+
+  claim @are_diagnostics(@key(root), result)
 
   var found = List<D>(), visited = Set.of([root])
   var pending: List<(QueryId, Int)> = [(root, 0)]
@@ -76,7 +51,8 @@ pub fn Memos.diagnostics(self, root: QueryId) -> List<D> {
   spec var retraced = SpecMap<QueryId, Int>().with_entry(root, 0)
   spec var sources = List<Source>()
   while pending.pop() is some((id, position)) {
-    invariant visited.has(root) and @are_needed(root, visited) and @come_from(found, sources)
+    invariant visited.has(root) and @come_from(found, sources)
+    invariant every other in visited { @is_reached([@key(root)], other) }
     invariant every source in sources {
       visited.has(source.0) and retraced.get(source.0) is some(count) and source.1 < count
     }
@@ -123,7 +99,8 @@ pub fn Memos.diagnostics(self, root: QueryId) -> List<D> {
     }
   }
 
-  prove @explains(root, found, visited, sources)
+  prove @covers([@key(root)], visited)
+  prove @come_from(found, sources) and @are_sources(@key(root), sources)
   found
 }
 

@@ -1,4 +1,5 @@
-// Finds the queries that others depend on.
+// Finds the queries that others depend on. Every claim about all that some queries read, directly
+// or not, is written with `is_reached`.
 
 part of memos
 
