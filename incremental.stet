@@ -11,7 +11,7 @@ part comparing, cycle, request, terms, update
 
 import ./core/inputs { Inputs, Round }
 import ./core/memos { Memo, Memos, Outcome, QueryId, Step }
-import ./core/view { View }
+import ./core/shown_diagnostics { ShownDiagnostics }
 import ./core/watches { Watches }
 
 // Works out the result for one key. It's a stored function, so it can't use a port or change
@@ -40,7 +40,7 @@ pub data Changes<K: Key + Copy + Owned, V: Owned, D: Owned> {
 pub type Engine<K: Key + Copy + Owned, V: Equal + Copy + Owned, D: Copy + Owned> {
   state: State<K, V, D> = State {},
   watches: Watches<K, Answer<K, V>> = Watches.new(),
-  view: View<K, D> = View.new(),
+  shown_diagnostics: ShownDiagnostics<K, D> = ShownDiagnostics.new(),
   max_nesting: Int?,
 
   // A refresh sets this. A new round clears it, as does a change to the watches, or forgetting a
@@ -283,8 +283,8 @@ pub fn Engine.refresh<K, V, D: Equal + Copy + Owned>(
       and identical(self, Engine { ..old self, state: @state })
   } else {
     @has_listed_answers(old @watches, result.answers)
-      and @shows_diagnostics()
-      and @view.has_listed(old @view, result.diagnostics)
+      and @shown_diagnostics.shows(@state.memos, @watches.keys())
+      and @shown_diagnostics.has_listed(old @shown_diagnostics, result.diagnostics)
   }
 
   @begin_request(evaluate)
@@ -293,7 +293,7 @@ pub fn Engine.refresh<K, V, D: Equal + Copy + Owned>(
   keys = @watches.keys()
   for key in keys { _ = @update(key) }
   answers = @show_answers(keys)
-  diagnostics = @view.show(@state.memos, @state.memos.reached_from(keys))
+  diagnostics = @shown_diagnostics.show(@state.memos, keys)
   @is_refreshed = true
 
   // Showing answers changed no key, so that walk was of the view.

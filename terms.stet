@@ -281,14 +281,3 @@ spec fn Engine.has_listed_answers(
     not @watches.has(key) or @has_shown_answer(before, listed, key)
   }
 }
-
-// Each query in view is showing what it last reported, and no other is showing anything.
-spec fn Engine.shows_diagnostics(self) -> Bool {
-  every key: K {
-    if @is_in_view(key) and @state.memos.get(key) is some(memo) {
-      identical(@view.shown(key), memo.reports())
-    } else {
-      @view.shown(key).is_empty()
-    }
-  }
-}

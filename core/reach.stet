@@ -22,14 +22,19 @@ pub spec fn Memos.is_reached(self, roots: [K], id: QueryId) -> Bool {
   }
 }
 
-// Returns those of these queries that are remembered, and all that they last read, directly or not.
-// If they're up to date, that's what a fresh run of them would start, in the same order.
-pub fn Memos.reached_from(self, roots: [K]) -> Set<QueryId> {
-  proved require every id in 0..@size() {
+// Each query that a memo read is remembered too.
+pub spec fn Memos.has_all_that_was_read(self) -> Bool {
+  every id in 0..@size() {
     every step in @at(id).steps {
       if step is :query(dependency) { @has(dependency) }
     }
   }
+}
+
+// Returns those of these queries that are remembered, and all that they last read, directly or not.
+// If they're up to date, that's what a fresh run of them would start, in the same order.
+pub fn Memos.reached_from(self, roots: [K]) -> Set<QueryId> {
+  proved require @has_all_that_was_read()
 
   claim never panics
   claim @covers(roots, result)

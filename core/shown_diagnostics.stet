@@ -1,25 +1,27 @@
 // The diagnostics that the user is showing.
-import ./memos { Memos, QueryId }
+import ./memos { Memos }
 
 // It holds keys and not ids, so that it outlasts a discard or a change of function.
-pub type View<K: Key + Copy + Owned, D: Copy + Owned> {
-  // Each query's own list at the previous refresh, in that view's order. Empty ones are left out.
+pub type ShownDiagnostics<K: Key + Copy + Owned, D: Copy + Owned> {
+  // Each query's own list at the previous refresh, in the order that they were in view. Empty ones
+  // are left out.
   lists: Map<K, List<D>> = Map(),
 }
   claim every _, list in @lists { not list.is_empty() }
 
-pub fn View.new() -> View<K, D> { View {} }
+pub fn ShownDiagnostics.new() -> ShownDiagnostics<K, D> { ShownDiagnostics {} }
 
-pub spec fn View.shown(self, key: K) -> [D] { @lists.get(key) else [] }
+pub spec fn ShownDiagnostics.shown(self, key: K) -> [D] { @lists.get(key) else [] }
 
-// These queries are showing their own diagnostics, and no other is showing any.
-pub spec fn View.shows<K, D, V: Equal + Copy + Owned>(
+// Each query that the watched keys reach is showing what it last reported, and no other is showing
+// anything.
+pub spec fn ShownDiagnostics.shows<K, D, V: Equal + Copy + Owned>(
   self,
   memos: Memos<K, V, D>,
-  in_view: Set<QueryId>,
+  watched: [K],
 ) -> Bool {
   every key: K {
-    if memos.find(key) is some(id) and in_view.has(id) {
+    if memos.find(key) is some(id) and memos.is_reached(watched, id) {
       identical(@shown(key), memos.at(id).reports())
     } else {
       @shown(key).is_empty()
@@ -32,9 +34,9 @@ spec fn is_listed<K: Key + Copy + Owned, D: Owned>(listed: [(K, List<D>)], key: 
 }
 
 // Each is a query with all that it's now showing, which it wasn't before. None is listed twice.
-spec fn View.are_new_lists<K, D: Equal + Copy + Owned>(
+spec fn ShownDiagnostics.are_new_lists<K, D: Equal + Copy + Owned>(
   self,
-  before: View<K, D>,
+  before: ShownDiagnostics<K, D>,
   listed: [(K, List<D>)],
 ) -> Bool {
   every later, entry in listed {
@@ -45,23 +47,26 @@ spec fn View.are_new_lists<K, D: Equal + Copy + Owned>(
 }
 
 // Just the queries whose lists differ are listed.
-pub spec fn View.has_listed<K, D: Equal + Copy + Owned>(
+pub spec fn ShownDiagnostics.has_listed<K, D: Equal + Copy + Owned>(
   self,
-  before: View<K, D>,
+  before: ShownDiagnostics<K, D>,
   listed: [(K, List<D>)],
 ) -> Bool {
   @are_new_lists(before, listed)
     and every key: K { before.shown(key) == @shown(key) or is_listed(listed, key) }
 }
 
-// Shows the diagnostics of these queries and no others, and returns each list that differs.
-pub fn View.show<K, D: Equal + Copy + Owned, V: Equal + Copy + Owned>(
+// Shows the diagnostics of the queries in view and no others, and returns each list that differs.
+pub fn ShownDiagnostics.show<K, D: Equal + Copy + Owned, V: Equal + Copy + Owned>(
   edit self,
   memos: Memos<K, V, D>,
-  in_view: Set<QueryId>,
+  watched: [K],
 ) -> List<(K, List<D>)> {
-  claim @shows(memos, in_view) and @has_listed(old self, result)
+  proved require memos.has_all_that_was_read()
 
+  claim @shows(memos, watched) and @has_listed(old self, result)
+
+  in_view = memos.reached_from(watched)
   before = replace(edit @lists, Map())
   var changes = List<(K, List<D>)>()
   for id in in_view {
