@@ -207,7 +207,7 @@ pub fn Engine.remove_input(edit self, key: K) -> ignorable Bool {
 pub fn Engine.input(self, key: K) -> V? { @state.inputs.get(key) }
 
 // Returns a query's result. If `evaluate` isn't equal to the last request's, as when one of its
-// stored arguments differs, the engine first forgets every answer.
+// stored arguments differs, the engine first clears every answer.
 pub fn Engine.query(edit self, key: K, take evaluate: Evaluate<K, V, D>) -> V fails Cycle<K> {
   // The answer is the key's own, and no change has reached it or anything that it depends on.
   claim @state.has_answered(key)
@@ -354,7 +354,7 @@ pub fn Engine.last_runs(self) -> List<K> { @state.runs.map(id => @state.memos.ke
 // Returns how many queries the engine remembers.
 pub fn Engine.memo_count(self) -> Size { @state.memos.size() }
 
-// Forgets the queries that no request has needed in the last few rounds. A round is all the
+// Discards the queries that no request has needed in the last few rounds. A round is all the
 // requests between two input changes, so the default keeps just what the latest of those needed,
 // even if inputs have changed since. It also keeps each watched query and all that it last read,
 // however long ago. It takes time in proportion to all that the engine holds.

@@ -44,7 +44,7 @@ spec fn State.has_run_nothing(self, before: State<K, V, D>) -> Bool {
     and every key: K { identical(@memos.get(key), before.memos.get(key)) }
 }
 
-// An edit has forgotten no answer, and if it was no change, it hasn't ended the round either.
+// An edit has dropped no answer, and if it was no change, it hasn't ended the round either.
 spec fn State.has_only_changed_inputs(self, before: State<K, V, D>, is_change: Bool) -> Bool {
   identical(self, if is_change { State { ..before, inputs: @inputs } } else { before })
 }

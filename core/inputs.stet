@@ -98,7 +98,7 @@ pub fn Inputs.has_changed_since(self, id: InputId, round: Round) -> Bool {
   @entries.value_at(id).changed_in > round
 }
 
-// Forgets the missing inputs that no query has read.
+// Drops the missing inputs that no query has read.
 pub fn Inputs.discard_missing(edit self, needed: Set<InputId>) -> Renumbering {
   claim every key: K { identical(@get(key), (old self).get(key)) }
   claim @round == old @round and @has_changes == old @has_changes

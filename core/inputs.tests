@@ -32,7 +32,7 @@ test "a query can depend on a missing input" {
   expect inputs.has_changed_since(width, 1) and not inputs.has_changed_since(width, 2)
 }
 
-test "only a missing input that no query has read is forgotten" {
+test "only a missing input that no query has read is dropped" {
   var inputs = Inputs<Text, Int>.new()
   expect inputs.put("removed", 1) and inputs.put("removed", none) and inputs.put("set", 2)
   _ = inputs.find_or_add("abandoned")
