@@ -1,4 +1,4 @@
-// Compares the answer that a watched key is showing with its new one, for a refresh.
+// Compares the answers that the watched keys are showing with their new ones, for a refresh.
 //
 // When `==` skips a Frozen: if both sides hold the very same Frozen, `==` passes over it without
 // looking inside, provided that both of these are so.
@@ -8,6 +8,49 @@
 //   user, and README.md gives the ways round it.
 
 part of incremental
+
+// Has each watched key show its answer, and returns those that weren't showing it.
+fn Engine.show_answers(edit self, keys: [K]) -> List<(K, Answer<K, V>)> {
+  proved require @watches.is_listed_by(keys) and not @state.inputs.has_changes
+
+  claim identical(self, Engine { ..old self, watches: @watches })
+  claim @watches.has_same_keys(old @watches)
+  claim @has_listed_answers(old @watches, result)
+
+  var changes = List<(K, Answer<K, V>)>(), comparer = CycleComparer<K> {}
+  for at, key in keys {
+    invariant identical(self, Engine { ..old self, watches: @watches })
+    invariant @watches.has_same_keys(old @watches)
+    invariant every done in 0..at { @has_shown_answer(old @watches, changes, keys[done]) }
+    invariant every left in at..keys.size {
+      identical(@watches.shown(keys[left]), (old @watches).shown(keys[left]))
+        and @watches.shown_round(keys[left]) == (old @watches).shown_round(keys[left])
+        and every change in changes {
+          change.0 != keys[left] and not @watches.is_before(keys[left], change.0)
+        }
+    }
+
+    invariant @are_new_answers(old @watches, changes)
+
+    // A proof can't follow an evaluation function, so it doesn't know that later runs left this
+    // alone.
+    if @state.memos.find(key) is not some(id) or not @state.is_current(id) {
+      panic("a query stays up to date until its round ends")
+    }
+
+    // A query has one answer in a round, so this can tell that it's showing without looking at it.
+    memo = @state.memos.at(id)
+    if @watches.shown_round(key) == memo.changed_in { continue }
+
+    answer = memo.outcome else panic("a query that's up to date has an outcome")
+    if @watches.show(key, answer, memo.changed_in) is not some(shown)
+        or not is_same_answer(edit comparer, shown, answer) {
+      changes.push((key, answer))
+    }
+  }
+
+  changes
+}
 
 fn is_same_answer<K: Key + Copy + Owned, V: Equal + Owned>(
   edit comparer: CycleComparer<K>,

@@ -4,10 +4,13 @@
 //
 // K is the type of the keys, V is the type of the inputs' values and the queries' results, and D is
 // the type of the diagnostics.
+//
+// This file has the public calls, and cycle.stet has the type Cycle. To see how they work, start at
+// state.stet. The terms in their claims are in terms.stet.
 
 pub module
 
-part comparing, cycle, request, terms, update
+part comparing, cycle, dropping, request, state, terms, update
 
 import ./core/inputs { Inputs, Round }
 import ./core/memos { Memo, Memos, Outcome, QueryId, Step }
@@ -63,103 +66,6 @@ pub unique type Reader<K: Key + Copy + Owned, V: Equal + Copy + Owned, D: Copy +
   // Whether those calls are being stopped, because one more was needed.
   is_postponing: Bool = false,
 }
-
-// All that the engine knows. None of its methods runs a query.
-type State<K: Key + Copy + Owned, V: Equal + Copy + Owned, D: Copy + Owned> {
-  inputs: Inputs<K, V> = Inputs.new(),
-  memos: Memos<K, V, D> = Memos.new(),
-
-  // The function that the memos came from. It's frozen so that each run needn't copy its arguments.
-  evaluate: Frozen<Evaluate<K, V, D>>? = none,
-
-  // The latest request's function, which is equal to that one. The next request's is likeliest to
-  // share its Frozen arguments, so it's the quickest to compare with. Runs go on using the first,
-  // since the remembered results may share its arguments in the same way.
-  last_given: Evaluate<K, V, D>? = none,
-
-  // The queries that are being brought up to date. Each is waiting for the next.
-  stack: List<Frame> = [],
-
-  // The runs that the latest request started, apart from those of queries since forgotten.
-  runs: List<QueryId> = [],
-}
-  // These claims hold between any two calls. Their terms are in terms.stet.
-  //
-  // The stack and the memos agree on where each query is, so none is on the stack twice.
-  claim every position, frame in @stack {
-    @memos.has(frame.id) and @memos.at(frame.id).stack_position == position
-  }
-  claim every id in 0..@memos.size() {
-    if @memos.at(id).stack_position is some(position) {
-      0 <= position < @stack.size and @stack[position].id == id
-    }
-  }
-  // A query that's up to date never goes back on the stack, which is the only place where it can
-  // run.
-  claim every id in 0..@memos.size() {
-    memo = @memos.at(id)
-    memo.confirmed_in < @inputs.round
-      or (memo.confirmed_in == @inputs.round and memo.stack_position is none)
-  }
-  // No answer changed in the future, and a query that's up to date has a result or a failure.
-  claim every id in 0..@memos.size() {
-    @memos.at(id).changed_in <= @inputs.round
-      and (@memos.at(id).confirmed_in < @inputs.round or @memos.at(id).outcome is not none)
-  }
-  // The latest request's runs are for queries that are up to date, or still on the stack.
-  claim every id in @runs {
-    @memos.has(id)
-      and (@memos.at(id).confirmed_in == @inputs.round or @memos.at(id).stack_position is not none)
-  }
-  // Each of those queries is known to have run in this round.
-  claim every id in @runs { @memos.has(id) and @memos.at(id).ran_in == @inputs.round }
-  // Whatever a memo read is still there.
-  claim every id in 0..@memos.size() {
-    every step in @memos.at(id).steps { @knows(step) }
-  }
-  // Between a memo's last run and the last time that it was confirmed, nothing that it read
-  // changed. The queries that it read were confirmed too, unless they're on a cycle that has just
-  // closed.
-  claim every id in 0..@memos.size() {
-    memo = @memos.at(id)
-    if memo.stack_position is none {
-      every step in memo.steps {
-        @held(step, memo.settled_in, memo.confirmed_in)
-          and (@is_confirmed(step, memo.confirmed_in)
-            or (@is_under_way(step) and memo.settled_in == @inputs.round))
-      }
-    }
-  }
-  // While a memo is being checked, the steps that have passed hold for this round too.
-  claim every frame in @stack {
-    if @memos.has(frame.id) and not frame.has_started and not frame.is_on_cycle {
-      memo = @memos.at(frame.id)
-      every at, step in memo.steps {
-        if at < frame.checked {
-          @held(step, memo.settled_in, @inputs.round) and @is_confirmed(step, @inputs.round)
-        } else {
-          @held(step, memo.settled_in, memo.confirmed_in)
-        }
-      }
-    }
-  }
-  // A run only reads queries that are up to date, or that it's waiting for.
-  claim every frame in @stack {
-    if @memos.has(frame.id) and (frame.has_started or frame.is_on_cycle) {
-      every step in @memos.at(frame.id).steps {
-        @is_confirmed(step, @inputs.round) or @is_under_way(step)
-      }
-    }
-  }
-  // Each query on the stack is reading the next.
-  claim every position in 1..@stack.size { @awaited(@stack[position - 1]) == @stack[position].id }
-  // A query that's found on a cycle has failed, whatever it goes on to do.
-  claim every frame in @stack {
-    if @memos.has(frame.id) and frame.is_on_cycle {
-      @memos.at(frame.id).outcome is some(:failure(_))
-        and @memos.at(frame.id).settled_in == @inputs.round
-    }
-  }
 
 // A query runs inside the one that reads it, so a long enough chain of them overflows the stack.
 // With a `max_nesting`, a chain can be of any length. When it gets that deep, the engine stops some
@@ -305,49 +211,6 @@ pub fn Engine.refresh<K, V, D: Equal + Copy + Owned>(
   Changes { answers, diagnostics }
 }
 
-// Has each watched key show its answer, and returns those that weren't showing it.
-fn Engine.show_answers(edit self, keys: [K]) -> List<(K, Answer<K, V>)> {
-  proved require @watches.is_listed_by(keys) and not @state.inputs.has_changes
-
-  claim identical(self, Engine { ..old self, watches: @watches })
-  claim @watches.has_same_keys(old @watches)
-  claim @has_listed_answers(old @watches, result)
-
-  var changes = List<(K, Answer<K, V>)>(), comparer = CycleComparer<K> {}
-  for at, key in keys {
-    invariant identical(self, Engine { ..old self, watches: @watches })
-    invariant @watches.has_same_keys(old @watches)
-    invariant every done in 0..at { @has_shown_answer(old @watches, changes, keys[done]) }
-    invariant every left in at..keys.size {
-      identical(@watches.shown(keys[left]), (old @watches).shown(keys[left]))
-        and @watches.shown_round(keys[left]) == (old @watches).shown_round(keys[left])
-        and every change in changes {
-          change.0 != keys[left] and not @watches.is_before(keys[left], change.0)
-        }
-    }
-
-    invariant @are_new_answers(old @watches, changes)
-
-    // A proof can't follow an evaluation function, so it doesn't know that later runs left this
-    // alone.
-    if @state.memos.find(key) is not some(id) or not @state.is_current(id) {
-      panic("a query stays up to date until its round ends")
-    }
-
-    // A query has one answer in a round, so this can tell that it's showing without looking at it.
-    memo = @state.memos.at(id)
-    if @watches.shown_round(key) == memo.changed_in { continue }
-
-    answer = memo.outcome else panic("a query that's up to date has an outcome")
-    if @watches.show(key, answer, memo.changed_in) is not some(shown)
-        or not is_same_answer(edit comparer, shown, answer) {
-      changes.push((key, answer))
-    }
-  }
-
-  changes
-}
-
 // Returns the keys that the latest request had to run, in the order that they started.
 pub fn Engine.last_runs(self) -> List<K> { @state.runs.map(id => @state.memos.key(id)) }
 
@@ -434,106 +297,6 @@ pub fn Engine.forget(edit self, keys: [K]) -> ignorable Size {
   is_kept.size - @memo_count()
 }
 
-fn State.keys_run_since_change(self) -> List<K> {
-  claim never panics
-  claim every key: K { result.has(key) == @has_run_since_change(key) }
-
-  if @inputs.has_changes { [] } else { @memos.keys_run_in(@inputs.round) }
-}
-
-// Drops the memos whose flag is false, and the missing inputs that none of the others read.
-fn State.keep_only(edit self, is_kept: [Bool]) {
-  proved require @stack.is_empty() and is_kept.size == @memos.size()
-
-  // What's kept reads nothing that's dropped.
-  proved require every id in 0..@memos.size() {
-    if is_kept[id] {
-      every step in @memos.at(id).steps {
-        if step is :query(dependency) { is_kept[dependency] }
-      }
-    }
-  }
-
-  claim never panics
-  claim @stack.is_empty() and @is_in_same_round(old self)
-  claim @has_kept_runs(old self)
-  claim every key: K { identical(@inputs.get(key), (old @inputs).get(key)) }
-  claim every key: K {
-    if (old @memos).find(key) is some(id) and is_kept[id] {
-      @memos.get(key) is some(kept) and is_same_memo(old self, (old @memos).at(id), self, kept)
-    } else {
-      @memos.get(key) is none
-    }
-  }
-
-  claim every id in 0..@inputs.size() { @inputs.is_set(id) or @memos.reads_input(id) }
-
-  spec before = self
-  queries = @memos.keep_only(is_kept)
-  prove every id in 0..@memos.size() {
-    before.memos.has(queries.old_id(id))
-      and queries.get(queries.old_id(id)) == id
-      and identical(@memos.at(id), before.memos.at(queries.old_id(id)))
-  }
-
-  // What's kept reads nothing that was dropped.
-  prove every id in 0..before.memos.size() {
-    if queries.get(id) is not none {
-      every step in before.memos.at(id).steps {
-        if step is :query(dependency) { queries.get(dependency) is not none }
-      }
-    }
-  }
-
-  spec kept_memos = @memos
-  inputs = @inputs.discard_missing(@memos.read_inputs())
-  @memos.renumber_steps(inputs, queries)
-  @runs = @runs.filter(id => is_kept[id]).map(id => queries.new_id(id))
-  proof filter_same(before.runs, id => is_kept[id], id => @still_remembers(before, id))
-
-  // An input that was kept for a memo is still read by it, under its new id.
-  prove every id in 0..@inputs.size() {
-    @inputs.is_set(id) or kept_memos.reads_input(inputs.old_id(id))
-  }
-
-  prove every id in 0..@inputs.size() {
-    every reader in 0..@memos.size() {
-      if kept_memos.at(reader).reads_input(inputs.old_id(id)) { @memos.at(reader).reads_input(id) }
-    }
-  }
-
-  // What's kept has only moved. These steps make the proofs of State's claims much quicker.
-  prove every id in 0..before.inputs.size() {
-    if inputs.get(id) is some(new) {
-      @inputs.has(new) and @inputs.changed_in(new) == before.inputs.changed_in(id)
-    }
-  }
-
-  prove every id in 0..before.memos.size() {
-    if queries.get(id) is some(new) {
-      @memos.has(new) and memos.is_renumbered(before.memos.at(id), @memos.at(new), inputs, queries)
-    }
-  }
-
-  prove every id in 0..@memos.size() {
-    before.memos.has(queries.old_id(id))
-      and queries.get(queries.old_id(id)) == id
-      and before.memos.at(queries.old_id(id)).stack_position is none
-  }
-
-  prove every id in 0..@memos.size() {
-    memo = @memos.at(id)
-    every at, step in memo.steps {
-      earlier = before.memos.at(queries.old_id(id)).steps[at]
-      memos.is_same_step(earlier, step, inputs, queries)
-        and before.held(earlier, memo.settled_in, memo.confirmed_in)
-        and before.is_confirmed(earlier, memo.confirmed_in)
-        and @held(step, memo.settled_in, memo.confirmed_in)
-        and @is_confirmed(step, memo.confirmed_in)
-    }
-  }
-}
-
 // Returns an input's value, or none if it isn't set. The running query depends on it either way.
 pub fn Reader.input(edit self, key: K) -> V? {
   claim identical(result, (old @state).inputs.get(key))
@@ -572,49 +335,4 @@ pub fn Reader.report(edit self, take diagnostic: D) {
   }
 
   @record(:report(Box.of(diagnostic)))
-}
-
-// A run that catches its own cycle, or its postponement, is over as far as the engine is concerned.
-fn Reader.record(edit self, take step: Step<D>) {
-  proved require @state.knows(step) and @state.is_confirmed(step, @state.inputs.round)
-
-  if not @is_postponing and not @state.top().is_on_cycle { @state.add_step(step) }
-}
-
-fn State.add_step(edit self, take step: Step<D>) {
-  require @top().has_started
-  proved require not @top().is_on_cycle and @knows(step) and @is_confirmed(step, @inputs.round)
-
-  @memos.at(@top().id).steps.push(step)
-}
-
-// Records that the running query reads another, and puts that on the stack unless it's up to date.
-fn State.begin_read(edit self, key: K) -> QueryId {
-  require @top().has_started
-  proved require not @top().is_on_cycle
-
-  claim @memos.has(result) and @memos.key(result) == key
-  claim @added_step(old self, old @top().id) is some(:query(id)) and id == result
-
-  id = @memos.find_or_add(key)
-  if @is_current(id) { @add_step(:query(id)) } else { @enter(id) }
-  id
-}
-
-fn State.fail_if_on_cycle(self) {
-  if @top().is_on_cycle { @check_success(@top().id) }
-}
-
-fn State.check_success(self, id: QueryId) {
-  if @memos.at(id).outcome is some(:failure(failure)) { fail failure }
-}
-
-fn State.answer(self, id: QueryId) -> V {
-  require @is_current(id)
-
-  match @memos.at(id).outcome {
-    some(:value(value)) => value
-    some(:failure(failure)) => fail failure
-    none => panic("a query that's up to date has an outcome")
-  }
 }

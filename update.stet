@@ -1,4 +1,4 @@
-// Brings a query up to date, by confirming its memo or else running it.
+// Brings a query up to date, by confirming its memo or else running it and recording its steps.
 //
 // A memo's steps are checked in the order that they were taken, up to the first that has changed.
 // Evaluation is deterministic, so a fresh run would take those same steps. That's why checking
@@ -6,29 +6,8 @@
 
 part of incremental
 
-// A query that's being brought up to date.
-type Frame {
-  id: QueryId,
-
-  // How many of its memo's steps are known to be unchanged.
-  checked: Size = 0,
-
-  // Whether its run has started, so that its memo's steps are that run's.
-  has_started: Bool = false,
-
-  // How many times its run has been started again, after being postponed.
-  restarts: Int = 0,
-
-  // Whether it has been found on a cycle, which settles its outcome.
-  is_on_cycle: Bool = false,
-}
-
 // What checking a memo has found.
 type Finding = settled | must_run | waits_for(QueryId)
-
-fn State.top(self) -> edit Frame { @stack[@stack.size - 1] }
-
-fn State.is_current(self, id: QueryId) -> Bool { @memos.at(id).confirmed_in == @inputs.round }
 
 // Brings the query that a request asks for up to date.
 fn Reader.update(edit self, id: QueryId) {
@@ -69,12 +48,6 @@ fn Reader.work_down_to(edit self, base: Size) fails Postponed {
       }
     }
   }
-}
-
-// Whether a run is stopped along with the one that it's waiting for. It isn't if it has been
-// restarted more often, or else a query that reads many long chains would start again for each.
-fn State.stops_with(self, waiting: Int, stopped: Int) -> Bool {
-  @stack[waiting].restarts <= @stack[stopped].restarts
 }
 
 // Puts a query on the stack. If it's already there, it has come to wait for itself.
@@ -150,12 +123,6 @@ fn State.close_cycle(edit self, position: Int) {
 
     @stop_on_cycle(member)
   }
-}
-
-fn State.has_failed(self, id: QueryId) -> Bool { @memos.at(id).outcome is some(:failure(_)) }
-
-fn State.failure(self, id: QueryId) -> Cycle<K>? {
-  if @memos.at(id).outcome is some(:failure(cycle)) { cycle } else { none }
 }
 
 // Ends the work on a query whose memo has the report of a cycle that it's on.
@@ -266,4 +233,31 @@ fn Reader.call_evaluate(edit self, key: K) -> Outcome<K, V>? {
   }
 
   :value(value)
+}
+
+// A run that catches its own cycle, or its postponement, is over as far as the engine is concerned.
+fn Reader.record(edit self, take step: Step<D>) {
+  proved require @state.knows(step) and @state.is_confirmed(step, @state.inputs.round)
+
+  if not @is_postponing and not @state.top().is_on_cycle { @state.add_step(step) }
+}
+
+fn State.add_step(edit self, take step: Step<D>) {
+  require @top().has_started
+  proved require not @top().is_on_cycle and @knows(step) and @is_confirmed(step, @inputs.round)
+
+  @memos.at(@top().id).steps.push(step)
+}
+
+// Records that the running query reads another, and puts that on the stack unless it's up to date.
+fn State.begin_read(edit self, key: K) -> QueryId {
+  require @top().has_started
+  proved require not @top().is_on_cycle
+
+  claim @memos.has(result) and @memos.key(result) == key
+  claim @added_step(old self, old @top().id) is some(:query(id)) and id == result
+
+  id = @memos.find_or_add(key)
+  if @is_current(id) { @add_step(:query(id)) } else { @enter(id) }
+  id
 }
