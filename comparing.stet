@@ -39,6 +39,10 @@ fn Engine.show_answers(edit self, keys: [K]) -> List<(K, Answer<K, V>)> {
     }
 
     // A query has one answer in a round, so this can tell that it's showing without looking at it.
+    //
+    // That it really is showing is only tested. A proof takes an evaluation function to be any that
+    // an importer could store, which may leave its reader with any valid State. So it can't tell
+    // that a memo with this round still has the answer that it had at the previous refresh.
     memo = @state.memos.at(id)
     if @watches.shown_round(key) == memo.changed_in { continue }
 
